@@ -1,0 +1,20 @@
+# Notes
+
+## Open questions about the spec
+- **Do both batches have to fit on the bench together?** The program assumes so, which is safe if
+  the first trays stay there. A lab that clears the bench between batches could run larger plans,
+  and those aren't searched.
+- **May a tray be partly filled?** The program assumes not, since trays are what the analyst wants
+  to save. A tray size of 1 allows any number of seeds.
+
+## Rules that must always hold
+1. A recommended plan never fails a good lot, or passes a poor one, more often than I said I'd
+   accept, not even by a rounding error.
+2. A recommended plan fits on my bench, in whole trays.
+3. No other plan that meets my limits and fits uses fewer seeds on average for a good lot.
+4. I'm told that nothing fits when, and only when, nothing does.
+5. Whatever I count, the card gives me exactly one instruction, and it's the plan's.
+6. No card is printed from probabilities that don't sum to one within rounding.
+
+## Other rules
+- A risk that's exactly at its limit meets it.
