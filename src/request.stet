@@ -1,0 +1,35 @@
+// What the analyst asks for.
+import cli
+
+// A percentage. It's a decimal, so that what she types is exactly what's worked with.
+pub type Percent = Decimal(4)
+
+// The units of a Percent in 100%.
+pub const certain = 1_000_000
+
+pub type Rate = Percent where 0 <= it <= 100, "has to be a percentage from 0 to 100"
+pub type Risk = Percent where 0 < it < 100, "has to be a percentage above 0 and below 100"
+pub type Positive = Int where it >= 1, "has to be at least 1"
+
+// Finds the two-stage germination test that uses the fewest seeds on average for a good lot.
+pub data Request {
+  good: Rate,         // a good lot's germination rate, such as 90
+  poor: Rate,         // a poor lot's germination rate, such as 80
+  grower_risk: Risk,  // the highest chance you accept of failing a good lot, such as 5
+  buyer_risk: Risk,   // the highest chance you accept of passing a poor lot, such as 10
+  tray: Positive,     // how many seeds fill a tray
+  bench: Positive,    // how many trays the bench holds, for both batches together
+}
+  where poor < good, "--poor has to be below --good",
+    bench <= Int.max_value() / 2 / tray, "--tray times --bench is too many seeds to count"
+
+pub Request is cli.Cli {
+  good as "--good PERCENT",
+  poor as "--poor PERCENT",
+  grower_risk as "--grower-risk PERCENT",
+  buyer_risk as "--buyer-risk PERCENT",
+  tray as "--tray SEEDS",
+  bench as "--bench TRAYS"
+}
+
+pub fn Request.bench_seeds(self) -> Int { @tray * @bench }
