@@ -21,7 +21,7 @@ pub data Request {
   bench: Positive,    // how many trays the bench holds, for both batches together
 }
   where poor < good, "--poor has to be below --good",
-    bench <= Int.max_value() / 2 / tray, "--tray times --bench is too many seeds to count"
+    bench <= Size.max_items() / tray, "--tray times --bench is too many seeds to count"
 
 pub Request is cli.Cli {
   good as "--good PERCENT",
@@ -33,3 +33,13 @@ pub Request is cli.Cli {
 }
 
 pub fn Request.bench_seeds(self) -> Int { @tray * @bench }
+
+// The grower is hurt when a good lot fails, and the buyer when a poor lot passes.
+pub type Party = grower | buyer
+
+pub fn Request.limit(self, party: Party) -> Risk {
+  match party {
+    :grower => @grower_risk
+    :buyer => @buyer_risk
+  }
+}

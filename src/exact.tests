@@ -1,0 +1,45 @@
+import ./helpers { Draw, usual_request }
+
+test "a small plan, worked by hand" {
+  // Two seeds are sown. If just one comes up, a third decides.
+  plan = Plan { first: 2, second: 1, fail_below: 1, pass_from: 2, total_to_pass: 2 }
+  expect risk(plan, usual_request, :grower).to_float() == 0.028  // 0.01 + 0.18 * 0.1
+  expect risk(plan, usual_request, :buyer).to_float() == 0.896   // 0.64 + 0.32 * 0.8
+  expect second_batch_chance(plan, 90).to_float() == 0.18
+  expect average_seeds(plan, 90).to_float() == 2.18
+}
+
+test "a risk that's exactly at its limit meets it" {
+  plan = Plan.single_stage(2, 2)
+  expect meets_limit(plan, Request { ..usual_request, grower_risk: 19 }, :grower)
+  expect not meets_limit(plan, Request { ..usual_request, grower_risk: 18.9999 }, :grower)
+  expect meets_limit(plan, Request { ..usual_request, buyer_risk: 64 }, :buyer)
+  expect not meets_limit(plan, Request { ..usual_request, buyer_risk: 63.9999 }, :buyer)
+}
+
+type Tenths = Int where 0 <= it <= 10
+
+test "the figures match following the plan for every fate of every seed" (
+  draw: Draw,
+  tenths: Tenths,
+) {
+  plan = draw.plan(5)
+  seeds = plan.most_seeds()
+  var passing = 0, sown = 0
+  for fates in u64(0)..u64(1) << seeds {
+    total = Int(fates.count_ones())
+    weight = tenths.pow(total) * (10 - tenths).pow(seeds - total)
+    var instruction = plan.after_first(Int((fates >> plan.second).count_ones()))
+    sown += weight * plan.first
+    if instruction == :sow_again {
+      sown += weight * plan.second
+      instruction = plan.after_second(total)
+    }
+
+    if instruction == :pass_lot { passing += weight }
+  }
+
+  rate = Rate.units(tenths * certain / 10)
+  expect pass_chance(plan, Odds.of(rate)).compare(Fraction.of(passing, 10.pow(seeds))) == 0
+  expect average_seeds(plan, rate).compare(Fraction.of(sown, 10.pow(seeds))) == 0
+}

@@ -1,0 +1,38 @@
+// A germination test, and what it says to do for each count of germinated seeds.
+import ./request { Request }
+
+pub type Instruction = fail_lot | sow_again | pass_lot
+
+// A single-stage test has no second batch, and no counts that call for one.
+pub data Plan {
+  first: Size,          // the seeds in the first batch
+  second: Size,         // the seeds in the second
+  fail_below: Size,     // a first count below this fails the lot
+  pass_from: Size,      // a first count of this or more passes it
+  total_to_pass: Size,  // otherwise, both batches together have to reach this
+}
+  where first >= 1,
+    fail_below <= pass_from <= first + 1,
+    total_to_pass <= first + second + 1,
+    (second == 0) == (fail_below == pass_from)
+
+pub fn Plan.single_stage(seeds: Size, pass_from: Size) -> Plan {
+  require seeds >= 1, pass_from <= seeds + 1
+
+  Plan { first: seeds, second: 0, fail_below: pass_from, pass_from, total_to_pass: pass_from }
+}
+
+pub fn Plan.after_first(self, count: Int) -> Instruction {
+  if count < @fail_below { :fail_lot } else if count < @pass_from { :sow_again } else { :pass_lot }
+}
+
+pub fn Plan.after_second(self, total: Int) -> Instruction {
+  if total < @total_to_pass { :fail_lot } else { :pass_lot }
+}
+
+pub fn Plan.most_seeds(self) -> Int { @first + @second }
+
+pub fn Plan.fits_bench(self, request: Request) -> Bool {
+  is_in_whole_trays = @first % request.tray == 0 and @second % request.tray == 0
+  is_in_whole_trays and @most_seeds() <= request.bench_seeds()
+}
