@@ -1,0 +1,44 @@
+import ./helpers { Draw, usual_request }
+import ./request { Rate }
+
+// The margin is four times the rounding that's expected here.
+fn expect_close_to_exact(plan: Plan, request: Request) {
+  var estimator = Estimator.new(request)
+  sowing = estimator.sowing(plan.first, plan.second)
+  cuts = Cuts { fail_below: plan.fail_below, pass_from: plan.pass_from }
+  for party in Party.all {
+    truth = exact.risk(plan, request, party).to_float()
+    error = (sowing.risk(party, cuts, plan.total_to_pass) - truth).abs()
+    expect error <= truth * sowing.margin / 4.0 + 1e-25
+  }
+}
+
+test "an estimate is within its rounding of the exact risk" (draw: Draw, one: Rate, other: Rate) {
+  if one == other { return }
+  request = Request { ..usual_request, good: max(one, other), poor: min(one, other) }
+  expect_close_to_exact(draw.plan(80), request)
+}
+
+test "so it is with thousands of seeds" {
+  plan = Plan { first: 3000, second: 4000, fail_below: 2670, pass_from: 2700, total_to_pass: 6260 }
+  expect_close_to_exact(plan, Request { ..usual_request, poor: 89 })
+}
+
+test "a cut that's exactly at a limit is allowed" {
+  // Of two seeds, a good lot loses at least one 19% of the time, and a poor lot none 64%.
+  var at_limits = Estimator.new(Request { ..usual_request, grower_risk: 19, buyer_risk: 64 })
+  expect at_limits.sowing(2, 0).boldest_cuts() == Cuts { fail_below: 2, pass_from: 2 }
+
+  var under = Estimator.new(Request { ..usual_request, grower_risk: 18.9999, buyer_risk: 63.9999 })
+  expect under.sowing(2, 0).boldest_cuts() == Cuts { fail_below: 1, pass_from: 3 }
+}
+
+test "a risk that's over its limit by less than rounding can show is refused" {
+  // Failing when the one first seed doesn't come up takes all of the grower's 10%. Failing when no
+  // more come up adds 9e-31.
+  var estimator = Estimator.new(Request { ..usual_request, grower_risk: 10 })
+  sowing = estimator.sowing(1, 30)
+  plan = Plan { first: 1, second: 30, fail_below: 1, pass_from: 2, total_to_pass: 1 }
+  expect sowing.meets_limit(plan, :grower)
+  expect not sowing.meets_limit(Plan { ..plan, total_to_pass: 2 }, :grower)
+}
