@@ -1,0 +1,80 @@
+// A slow and obvious search, written from the spec. It tries every plan in whole numbers, and calls
+// none of the program's arithmetic.
+import ./plan { Plan }
+import ./request { Percent, Request }
+
+// A request with its rates in tenths and its limits in hundredths. The bench may hold at most 16
+// seeds, so that chances fit an Int.
+pub data SmallRequest {
+  good: Int,
+  poor: Int,
+  grower_risk: Int,
+  buyer_risk: Int,
+  tray: Int,
+  bench: Int,
+}
+
+pub fn SmallRequest.request(self) -> Request {
+  Request {
+    good: Percent(10 * @good),
+    poor: Percent(10 * @poor),
+    grower_risk: Percent(@grower_risk),
+    buyer_risk: Percent(@buyer_risk),
+    tray: @tray,
+    bench: @bench,
+  }
+}
+
+// Returns the smallest single-stage test, with the highest pass mark that will do.
+pub fn SmallRequest.best_single_stage(self) -> Plan? {
+  for trays in 1..=@bench {
+    first = trays * @tray
+    for mark in reverse 0..first + 2 {
+      plan = Plan { first, second: 0, fail_below: mark, pass_from: mark, total_to_pass: mark }
+      if @qualifies(plan) { return plan }
+    }
+  }
+
+  none
+}
+
+fn SmallRequest.qualifies(self, plan: Plan) -> Bool {
+  all = 10.pow(plan.first + plan.second)
+  100 * (all - passing(plan, @good)) <= @grower_risk * all
+    and 100 * passing(plan, @poor) <= @buyer_risk * all
+}
+
+// Returns the chance that a lot passes, times 10 for each seed.
+fn passing(plan: Plan, tenths: Int) -> Int {
+  second_chances = chances(plan.second, tenths)
+  var sum = 0
+  for first, first_chance in chances(plan.first, tenths) {
+    for second, second_chance in second_chances {
+      passes = first >= plan.pass_from
+        or (first >= plan.fail_below and first + second >= plan.total_to_pass)
+      if passes { sum += first_chance * second_chance }
+    }
+  }
+
+  sum
+}
+
+// Returns the chance of each count, times 10 for each seed, by adding one seed at a time.
+fn chances(seeds: Int, tenths: Int) -> [Int] { all_chances[tenths][seeds] }
+
+const all_chances: List<List<List<Int>>> = List.filled_by(11, tenths => triangle(tenths))
+
+fn triangle(tenths: Int) -> List<List<Int>> {
+  var rows: List<List<Int>> = [[1]]
+  for seeds in 0..16 {
+    var row = List.filled(seeds + 2, 0)
+    for count, chance in rows[seeds] {
+      row[count] += chance * (10 - tenths)
+      row[count + 1] += chance * tenths
+    }
+
+    rows.push(row)
+  }
+
+  rows
+}
