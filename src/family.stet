@@ -1,0 +1,88 @@
+// Families of two-stage plans, which the search rules out or splits as a whole.
+import ./binomial { Distribution }
+import ./bisect { last_where }
+import ./estimates { Cuts }
+
+// The numbers from `low` through `high`.
+pub data Span { low: Size, high: Size } where low <= high
+
+fn Span.is_single(self) -> Bool { @low == @high }
+
+fn Span.split_after(self, last: Size) -> (Span, Span) {
+  require @low <= last < @high
+
+  (Span { low: @low, high: last }, Span { low: last + 1, high: @high })
+}
+
+// The plans with this first batch, any choice from each span, and any pass mark on the total.
+pub data Family { first: Size, second_trays: Span, fail_below: Span, pass_from: Span }
+  where first >= 1,
+    second_trays.low >= 1,
+    fail_below.high < pass_from.low,
+    pass_from.high <= first + 1
+
+// These cuts call for a second batch least often, and so use the fewest seeds.
+pub fn Family.narrowest_cuts(self) -> Cuts {
+  Cuts { fail_below: @fail_below.high, pass_from: @pass_from.low }
+}
+
+// These cuts leave the most to the second batch, and so allow the lowest risks.
+pub fn Family.widest_cuts(self) -> Cuts {
+  Cuts { fail_below: @fail_below.low, pass_from: @pass_from.high }
+}
+
+pub fn Family.most_lenient_cuts(self) -> Cuts {
+  Cuts { fail_below: @fail_below.low, pass_from: @pass_from.low }
+}
+
+pub fn Family.strictest_cuts(self) -> Cuts {
+  Cuts { fail_below: @fail_below.high, pass_from: @pass_from.high }
+}
+
+pub fn Family.has_one_second_batch(self) -> Bool { @second_trays.is_single() }
+
+// A sprawling family is split before it's looked at, so that a huge bench doesn't bring huge
+// batches into the search.
+pub fn Family.is_sprawling(self) -> Bool { @second_trays.high > 2 * @second_trays.low }
+
+// Splits the span that makes the most difference to the seeds that a good lot uses, given what the
+// first batch of such a lot gives. Returns none if there's only one choice in each span.
+pub fn Family.split(self, good: Distribution) -> (Family, Family)? {
+  (low, high) = (@second_trays.low, @second_trays.high)
+  if @is_sprawling() { return @split_second_after(2 * low) }
+
+  always_sown = good.below(@pass_from.low) - good.below(@fail_below.high)
+  second_spread = F64(high - low) / F64(low) * always_sown
+  (fail_spread, pass_spread) = (spread(@fail_below, good), spread(@pass_from, good))
+  can_split_cuts = not (@fail_below.is_single() and @pass_from.is_single())
+  if low < high and (not can_split_cuts or second_spread >= max(fail_spread, pass_spread)) {
+    return @split_second_after((low + high) / 2)
+  }
+
+  if not can_split_cuts { return none }
+  if @pass_from.is_single() or (not @fail_below.is_single() and fail_spread > pass_spread) {
+    (lower, upper) = @fail_below.split_after(median(@fail_below, good))
+    return (Family { ..self, fail_below: lower }, Family { ..self, fail_below: upper })
+  }
+
+  (lower, upper) = @pass_from.split_after(median(@pass_from, good))
+  (Family { ..self, pass_from: lower }, Family { ..self, pass_from: upper })
+}
+
+fn Family.split_second_after(self, trays: Size) -> (Family, Family) {
+  require @second_trays.low <= trays < @second_trays.high
+
+  (lower, upper) = @second_trays.split_after(trays)
+  (Family { ..self, second_trays: lower }, Family { ..self, second_trays: upper })
+}
+
+// Returns how much the choice of a cut from this span can change the chance of a second batch.
+fn spread(cuts: Span, good: Distribution) -> F64 { good.below(cuts.high) - good.below(cuts.low) }
+
+// Halving a span by chance keeps the many cuts in a far tail, which all act alike, in one family.
+fn median(cuts: Span, good: Distribution) -> Size {
+  require cuts.low < cuts.high
+
+  halfway = good.below(cuts.low) + spread(cuts, good) / 2.0
+  last_where(cuts.low, cuts.high - 1, cut => good.below(cut) <= halfway)
+}
