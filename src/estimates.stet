@@ -7,10 +7,10 @@ import ./plan { Plan }
 import ./request { Party, Request }
 
 // What a batch of some size gives, from each kind of lot.
-type Batch { seeds: Size, good: Distribution, poor: Distribution }
+type Batch { seeds: Size, good: Frozen<Distribution>, poor: Frozen<Distribution> }
 
 // Keeps each batch size's distributions, since a search asks for the same ones many times.
-pub type Estimator { pub readonly request: Request, batches: Map<Size, Frozen<Batch>> }
+pub type Estimator { pub readonly request: Request, batches: Map<Size, Batch> }
 
 pub fn Estimator.new(request: Request) -> Estimator { Estimator { request, batches: Map() } }
 
@@ -19,12 +19,22 @@ pub fn Estimator.sowing(edit self, first: Size, second: Size) -> Sowing {
   Sowing { request: @request, first: @batch(first), second: @batch(second), margin }
 }
 
-fn Estimator.batch(edit self, seeds: Size) -> Frozen<Batch> {
+// Returns what a batch of this many seeds from a good lot gives.
+pub fn Estimator.good_counts(edit self, seeds: Size) -> Frozen<Distribution> { @batch(seeds).good }
+
+// Returns two numbers that the average seeds for a good lot lie between.
+pub fn Estimator.average_bounds(edit self, first: Size, second: Size, cuts: Cuts) -> (F64, F64) {
+  average = F64(first) + weigh_undecided(@batch(first).good, cuts, _ => F64(second))
+  slack = 2.0 * rounding(first) * average
+  (average - slack, average + slack)
+}
+
+fn Estimator.batch(edit self, seeds: Size) -> Batch {
   if @batches.get(seeds) is some(known) { return known }
 
-  good = Distribution.new(seeds, @request.good)
-  poor = Distribution.new(seeds, @request.poor)
-  batch = Frozen.of(Batch { seeds, good, poor })
+  good = Frozen.of(Distribution.new(seeds, @request.good))
+  poor = Frozen.of(Distribution.new(seeds, @request.poor))
+  batch = Batch { seeds, good, poor }
   @batches[seeds] = batch
   batch
 }
@@ -32,11 +42,15 @@ fn Estimator.batch(edit self, seeds: Size) -> Frozen<Batch> {
 // The first batch's counts that decide a lot, as in a Plan.
 pub data Cuts { fail_below: Size, pass_from: Size }
 
+pub fn Cuts.of(plan: Plan) -> Cuts {
+  Cuts { fail_below: plan.fail_below, pass_from: plan.pass_from }
+}
+
 // A first and a second batch, whose sizes are fixed but whose counts are still to be chosen.
 pub type Sowing {
   request: Request,
-  first: Frozen<Batch>,
-  second: Frozen<Batch>,
+  first: Batch,
+  second: Batch,
   margin: F64,  // how far an estimate has to be from a limit, relative to it, to be trusted
 }
 
@@ -67,6 +81,25 @@ pub fn Sowing.may_suffice(self, cuts: Cuts) -> Bool {
   buyer_risk <= @loose_limit(:buyer)
 }
 
+// Returns false only if no plan with these batches, and cuts between the two, meets both limits.
+// Unlike `may_suffice` it allows no coin, so it rules out the plans that only a coin would save.
+pub fn Sowing.may_have_plan(self, lenient: Cuts, strict: Cuts) -> Bool {
+  @risk(:buyer, strict, @highest_possible_mark(lenient)) <= @loose_limit(:buyer)
+}
+
+// Returns the plan with these cuts that meets both limits, if any pass mark gives one. It has the
+// highest such mark. The cuts can't be bolder than `boldest_cuts`.
+pub fn Sowing.qualifying_plan(self, cuts: Cuts) -> Plan? {
+  mark = last_where(0, @unreachable_mark(), tried => @meets_limit(@plan(cuts, tried), :grower))
+  plan = @plan(cuts, mark)
+  if @meets_limit(plan, :buyer) { plan } else { none }
+}
+
+fn Sowing.plan(self, cuts: Cuts, total_to_pass: Size) -> Plan {
+  Cuts { fail_below, pass_from } = cuts
+  Plan { first: @first.seeds, second: @second.seeds, fail_below, pass_from, total_to_pass }
+}
+
 // Any higher pass mark on the total surely breaks the grower's limit.
 fn Sowing.highest_possible_mark(self, cuts: Cuts) -> Size {
   last_where(0, @unreachable_mark(), mark => @risk(:grower, cuts, mark) <= @loose_limit(:grower))
@@ -75,8 +108,7 @@ fn Sowing.highest_possible_mark(self, cuts: Cuts) -> Size {
 fn Sowing.unreachable_mark(self) -> Size { @first.seeds + @second.seeds + 1 }
 
 fn Sowing.meets_limit(self, plan: Plan, party: Party) -> Bool {
-  cuts = Cuts { fail_below: plan.fail_below, pass_from: plan.pass_from }
-  risk = @risk(party, cuts, plan.total_to_pass)
+  risk = @risk(party, Cuts.of(plan), plan.total_to_pass)
   if risk > @loose_limit(party) { return false }
   risk < @limit(party) * (1.0 - @margin) or exact.meets_limit(plan, @request, party)
 }

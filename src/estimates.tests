@@ -5,12 +5,15 @@ import ./request { Rate }
 fn expect_close_to_exact(plan: Plan, request: Request) {
   var estimator = Estimator.new(request)
   sowing = estimator.sowing(plan.first, plan.second)
-  cuts = Cuts { fail_below: plan.fail_below, pass_from: plan.pass_from }
+  cuts = Cuts.of(plan)
   for party in Party.all {
     truth = exact.risk(plan, request, party).to_float()
     error = (sowing.risk(party, cuts, plan.total_to_pass) - truth).abs()
     expect error <= truth * sowing.margin / 4.0 + 1e-25
   }
+
+  (least, most) = estimator.average_bounds(plan.first, plan.second, cuts)
+  expect least <= exact.average_seeds(plan, request.good).to_float() <= most
 }
 
 test "an estimate is within its rounding of the exact risk" (draw: Draw, one: Rate, other: Rate) {

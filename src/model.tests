@@ -38,6 +38,38 @@ pub fn SmallRequest.best_single_stage(self) -> Plan? {
   none
 }
 
+// Returns the plan of one stage or two with the lowest average, breaking ties as README.md says.
+pub fn SmallRequest.best_plan(self) -> Plan? {
+  var best = @best_single_stage()
+  for first_trays in 1..@bench {
+    for second_trays in 1..=@bench - first_trays {
+      (first, second) = (first_trays * @tray, second_trays * @tray)
+      for fail_below in 0..=first {
+        for pass_from in fail_below + 1..=first + 1 {
+          for total_to_pass in reverse 0..first + second + 2 {
+            plan = Plan { first, second, fail_below, pass_from, total_to_pass }
+            if best is some(held) and @rank(held) <= @rank(plan) { break }
+            if @qualifies(plan) { best = plan }
+          }
+        }
+      }
+    }
+  }
+
+  best
+}
+
+fn SmallRequest.rank(self, plan: Plan) -> (Int, Int, Int, Int, Int) {
+  var average = 0
+  for count, chance in chances(plan.first, @good) {
+    sows_again = plan.fail_below <= count < plan.pass_from
+    seeds = if sows_again { plan.first + plan.second } else { plan.first }
+    average += seeds * chance * 10.pow(16 - plan.first)
+  }
+
+  (average, plan.first + plan.second, -plan.first, -plan.fail_below, plan.pass_from)
+}
+
 fn SmallRequest.qualifies(self, plan: Plan) -> Bool {
   all = 10.pow(plan.first + plan.second)
   100 * (all - passing(plan, @good)) <= @grower_risk * all

@@ -7,6 +7,12 @@ fn single_stage_for(request: Request) -> Plan? {
   best_single_stage(edit estimator)
 }
 
+fn best_for(request: Request) -> Plan? {
+  var estimator = Estimator.new(request)
+  single_stage = best_single_stage(edit estimator)
+  best_plan(edit estimator, single_stage)
+}
+
 // Limits of 1%, 10%, 19% and 50% are exactly the risks of some small plans.
 fn for_small_requests(tray: Int, bench: Int, check: fn(SmallRequest)) {
   for good in 1..=10 {
@@ -29,4 +35,37 @@ test "the bench has to hold the single-stage test, and may be as large as it lik
   expect single_stage_for(Request { ..usual_request, bench: 4 }) is none
   expect single_stage_for(Request { ..usual_request, bench: each(5, 1 << 40) })
     == Plan.single_stage(125, 107)
+}
+
+test "the best plan is the model's" {
+  set_time_limit(120s)
+  (tray, bench) = each((1, 1), (1, 2), (1, 4), (1, 6), (1, 8), (2, 5), (3, 4), (5, 3))
+  for_small_requests(tray, bench, small => {
+    expect best_for(small.request()) == small.best_plan()
+  })
+}
+
+type Tenths = Int where 0 <= it <= 10
+type Hundredths = Int where 1 <= it <= 99
+type SmallTray = Int where 1 <= it <= 4
+
+test "it's the model's for any limits" (
+  rates: (Tenths, Tenths),
+  grower_risk: Hundredths,
+  buyer_risk: Hundredths,
+  tray: SmallTray,
+) {
+  (good, poor) = (max(rates.0, rates.1), min(rates.0, rates.1))
+  if good == poor { return }
+  small = SmallRequest { good, poor, grower_risk, buyer_risk, tray, bench: 12 / tray }
+  expect best_for(small.request()) == small.best_plan()
+}
+
+// Simon (1989) lists 0/9, 2/17 as the two-stage trial that uses the fewest patients, 12.0 on
+// average, to tell 5% from 25% with risks of 5% and 20%. Here a response is a seed that fails, and
+// a plan may also fail a lot early, which his can't.
+test "a published plan is matched or beaten" {
+  request = Request { good: 95, poor: 75, grower_risk: 5, buyer_risk: 20, tray: 1, bench: 17 }
+  simon = Plan { first: 9, second: 8, fail_below: 0, pass_from: 9, total_to_pass: 15 }
+  expect best_for(request) == Plan { ..simon, fail_below: 7 }
 }
