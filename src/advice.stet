@@ -1,0 +1,36 @@
+// The answer to a request: the search's plan, once it has been checked.
+import ./estimates { Estimator }
+import ./exact
+import ./plan { Plan }
+import ./request { Request }
+import ./search
+
+pub type Advice {
+  pub readonly request: Request,
+  pub readonly plan: Plan,
+  pub readonly single_stage: Plan?,  // the smallest single-stage test, if one fits the bench
+}
+  // However the search changes, nothing reaches a card unless it passes the exact check.
+  claim qualifies(@plan, @request)
+  claim if @single_stage is some(single) { qualifies(single, @request) }
+
+// Returns none if no plan that fits the bench meets both limits.
+pub fn advise(request: Request) -> Advice? {
+  claim if succeeds and result is some(advice) { advice.request == request }
+
+  var estimator = Estimator.new(request)
+  single_stage = search.best_single_stage(edit estimator)
+  plan = try search.best_plan(edit estimator, single_stage)
+  if not qualifies(plan, request) { panic("the search's plan fails the exact check") }
+  if single_stage is some(single) and not qualifies(single, request) {
+    panic("the search's single-stage test fails the exact check")
+  }
+
+  Advice { request, plan, single_stage }
+}
+
+fn qualifies(plan: Plan, request: Request) -> Bool {
+  plan.fits_bench(request)
+    and exact.meets_limit(plan, request, :grower)
+    and exact.meets_limit(plan, request, :buyer)
+}

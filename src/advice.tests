@@ -1,0 +1,39 @@
+import ./helpers { usual_request }
+import ./request { Rate, Risk }
+
+test "the check refuses a plan that breaks any one condition" {
+  expect qualifies(Plan.single_stage(125, 107), usual_request)
+  expect not qualifies(Plan.single_stage(125, 108), usual_request)
+  expect not qualifies(Plan.single_stage(125, 106), usual_request)
+  expect not qualifies(Plan.single_stage(125, 107), Request { ..usual_request, bench: 4 })
+  expect not qualifies(Plan.single_stage(125, 107), Request { ..usual_request, tray: 24 })
+}
+
+type Few = Int where 1 <= it <= 30
+
+test "no advice wastes seeds, and more room never makes it worse" (
+  rates: (Rate, Rate),
+  grower_risk: Risk,
+  buyer_risk: Risk,
+  tray: Few,
+  bench: Few,
+) {
+  (good, poor) = (max(rates.0, rates.1), min(rates.0, rates.1))
+  if good == poor { return }
+  request = Request { good, poor, grower_risk, buyer_risk, tray, bench }
+  advice = advise(request) else return
+  plan = advice.plan
+
+  // Whenever a second batch is sown, it could still go either way.
+  for count in plan.fail_below..plan.pass_from {
+    expect plan.after_second(count) != plan.after_second(count + plan.second)
+  }
+
+  average = exact.average_seeds(plan, good)
+  if advice.single_stage is some(single) {
+    expect average.compare(exact.average_seeds(single, good)) <= 0
+  }
+
+  roomier = advise(Request { ..request, bench: bench + 3 }) else panic("the same plan still fits")
+  expect exact.average_seeds(roomier.plan, good).compare(average) <= 0
+}
