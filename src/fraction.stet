@@ -26,6 +26,15 @@ pub fn Fraction.to_float(self) -> F64 {
   @numerator.divide_to_float(@denominator) else panic("a chance or a number of seeds fits a float")
 }
 
+// Rounding up means that a risk is never shown as smaller than it is.
+pub fn Fraction.percent_rounded_up(self) -> Percent {
+  units = @numerator.mul_int(certain).div_rounded(@denominator, :up)
+    else panic("a denominator is positive")
+  Percent.units(units.to_int() else panic("a chance is at most 1"))
+}
+
+expect Fraction.of(1, 3).percent_rounded_up() == 33.3334
+expect Fraction.of(1, 4).percent_rounded_up() == 25
 expect Fraction.of(1, 20).compare(Fraction.of_percent(5)) == 0
 expect Fraction.of(1, 3).compare(Fraction.of_percent(33.3333)) == 1
 expect Fraction.of(3, 4).complement().to_float() == 0.25

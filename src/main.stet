@@ -1,9 +1,26 @@
-// The command: reads a request from the options, and prints what it was asked.
+// The command: reads a request from the options, and prints its bench card.
 import cli
+import io
+import system
+import ./advice { advise }
+import ./card { batch, card }
 import ./request { Request }
+
+const exit_nothing_fits = 1
+const exit_unreliable = 3
 
 fn main() -> u8 {
   request = cli.read<Request>("seedplan") catch e { return cli.report(e) }
-  Console.print("The bench holds {request.bench_seeds()} seeds.")
+  found = advise(request) catch e { return io.report(exit_unreliable, "seedplan: {e}") }
+  advice = found else return report_nothing_fits(request)
+  for line in card(advice).lines() { Console.print(line) }
   0
+}
+
+fn report_nothing_fits(request: Request) -> u8 {
+  bench = system.unquoted_line(batch(request.bench_seeds(), request))
+  io.report(
+    exit_nothing_fits,
+    "seedplan: nothing fits on the bench: no test of up to {bench} meets both risk limits",
+  )
 }

@@ -5,9 +5,70 @@ fn with_tool(scene: fn()) { scenarios.run(main, autostart: false, scene) }
 
 const usual = "--good 90 --poor 80 --grower-risk 5 --buyer-risk 10 --tray 25 --bench 8"
 
-test "the usual request is read" with scenarios {
+const usual_card = """
+  GERMINATION TEST: good lot 90%, poor lot 80%
+
+  1. Sow 50 seeds (2 trays). Count the seeds that germinate.
+        0 to 39  FAIL the lot
+       40 to 44  SOW a second batch (step 2)
+       45 to 50  PASS the lot
+
+  2. Sow another 75 seeds (3 trays). Add its count to the first.
+         0 to 106  FAIL the lot
+       107 to 125  PASS the lot
+
+  Grower's risk (a good lot fails)  4.2349%  limit 5%
+  Buyer's risk (a poor lot passes)  9.5929%  limit 10%
+
+  On average  Seeds  Trays   Second batch
+  Good lot     78.1   3.12  37.5% of lots
+  Poor lot     90.2   3.61  53.6% of lots
+
+  A single-stage test takes 125 seeds (5 trays), and passes at 107 or more.
+  For a good lot, this plan saves 46.9 seeds on average (37.5%).
+
+  """
+
+test "the usual request gets a two-stage card" with scenarios {
   with_tool(() => {
-    expect run_command(usual) == CommandResult { stdout: "The bench holds 200 seeds.\n" }
+    expect run_command(usual) == CommandResult { stdout: usual_card }
+  })
+}
+
+const one_tray_card = """
+  GERMINATION TEST: good lot 90%, poor lot 50%
+
+  1. Sow 25 seeds (1 tray). Count the seeds that germinate.
+        0 to 19  FAIL the lot
+       20 to 25  PASS the lot
+
+  Grower's risk (a good lot fails)  3.3400%  limit 5%
+  Buyer's risk (a poor lot passes)  0.2039%  limit 10%
+
+  This is a single-stage test. No two-stage test that fits uses fewer seeds.
+
+  """
+
+test "when one tray is enough, the card has one step" with scenarios {
+  with_tool(() => {
+    expect run_command(usual.replace("poor 80", "poor 50"))
+      == CommandResult { stdout: one_tray_card }
+  })
+}
+
+test "when nothing fits on the bench, the program says so" with scenarios {
+  message = "nothing fits on the bench: no test of up to 100 seeds (4 trays) meets both risk limits"
+  with_tool(() => {
+    expect run_command(usual.replace("bench 8", "bench 4"))
+      == CommandResult { exit_code: 1, stderr: "seedplan: {message}\n" }
+  })
+}
+
+test "probabilities that can't be trusted give no card" with scenarios {
+  message = "rounding would swamp the probabilities for 1000000000000 seeds"
+  with_tool(() => {
+    expect run_command(usual.replace("tray 25", "tray 1000000000000"))
+      == CommandResult { exit_code: 3, stderr: "seedplan: {message}\n" }
   })
 }
 

@@ -1,0 +1,97 @@
+// The bench card: what to sow, what each count means, and what the plan risks and saves.
+import unicode
+import ./advice { Advice }
+import ./exact
+import ./plan { Instruction, Plan }
+import ./request { Party, Percent, Request }
+import ./rows { Row, first_rows, second_rows }
+
+pub fn card(advice: Advice) -> Text {
+  (plan, request) = (advice.plan, advice.request)
+  var sections: List<Text> = [heading(request), first_step(plan, request)]
+  if plan.second > 0 { sections.push(second_step(plan, request)) }
+  sections.push(risks(plan, request))
+  sections.push(if plan.second > 0 { savings(advice) } else { no_savings })
+  sections.join("\n")
+}
+
+fn heading(request: Request) -> Text {
+  "GERMINATION TEST: good lot {percent(request.good)}, poor lot {percent(request.poor)}\n"
+}
+
+fn first_step(plan: Plan, request: Request) -> Text {
+  "1. Sow {batch(plan.first, request)}. Count the seeds that germinate.\n"
+    + instructions(first_rows(plan))
+}
+
+fn second_step(plan: Plan, request: Request) -> Text {
+  "2. Sow another {batch(plan.second, request)}. Add its count to the first.\n"
+    + instructions(second_rows(plan))
+}
+
+table wording(instruction: Instruction) -> Str {
+  :fail_lot  => "FAIL the lot"
+  :sow_again => "SOW a second batch (step 2)"
+  :pass_lot  => "PASS the lot"
+}
+
+fn instructions(rows: [Row]) -> Text {
+  lines: List<List<Text>> = rows.map(row => ["   ", counts(row), wording(row.instruction)])
+  unicode.format_table(lines, [:left, :right])
+}
+
+fn counts(row: Row) -> Text {
+  if row.lowest == row.highest { return row.lowest.with_commas() }
+  "{row.lowest.with_commas()} to {row.highest.with_commas()}"
+}
+
+table mistake(party: Party) -> Str {
+  :grower => "Grower's risk (a good lot fails)"
+  :buyer  => "Buyer's risk (a poor lot passes)"
+}
+
+fn risks(plan: Plan, request: Request) -> Text {
+  var lines = List<List<Text>>()
+  for party in Party.all {
+    risk = exact.risk(plan, request, party).percent_rounded_up()
+    lines.push([mistake(party), "{risk}%", "limit {percent(request.limit(party))}"])
+  }
+
+  unicode.format_table(lines, [:left, :right])
+}
+
+const no_savings = "This is a single-stage test. No two-stage test that fits uses fewer seeds.\n"
+
+fn savings(advice: Advice) -> Text {
+  usage(advice.plan, advice.request) + "\n" + comparison(advice)
+}
+
+// A poor lot is shown too, since a plan that's best for good lots can cost more for poor ones.
+fn usage(plan: Plan, request: Request) -> Text {
+  var lines: List<List<Text>> = [["On average", "Seeds", "Trays", "Second batch"]]
+  for (lot, rate) in [("Good lot", request.good), ("Poor lot", request.poor)] {
+    seeds = exact.average_seeds(plan, rate).to_float()
+    trays = seeds / F64(request.tray)
+    sown_again = 100.0 * exact.second_batch_chance(plan, rate).to_float()
+    lines.push([lot, seeds.to_fixed(1), trays.to_fixed(2), "{sown_again.to_fixed(1)}% of lots"])
+  }
+
+  unicode.format_table(lines, [:left, :right, :right, :right])
+}
+
+fn comparison(advice: Advice) -> Text {
+  single = advice.single_stage else return "No single-stage test fits on this bench.\n"
+  (size, mark) = (batch(single.first, advice.request), single.pass_from.with_commas())
+  saved = F64(single.first) - exact.average_seeds(advice.plan, advice.request.good).to_float()
+  share = (100.0 * saved / F64(single.first)).to_fixed(1)
+  "A single-stage test takes {size}, and passes at {mark} or more.\n"
+    + "For a good lot, this plan saves {saved.to_fixed(1)} seeds on average ({share}%).\n"
+}
+
+// Describes a number of seeds, as in "50 seeds (2 trays)".
+pub fn batch(seeds: Int, request: Request) -> Text {
+  trays = seeds / request.tray
+  "{seeds.with_noun("seed", "seeds")} ({trays.with_noun("tray", "trays")})"
+}
+
+fn percent(value: Percent) -> Text { "{value.text().without_trailing_zeros()}%" }
