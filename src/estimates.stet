@@ -90,6 +90,9 @@ pub fn Sowing.may_have_plan(self, lenient: Cuts, strict: Cuts) -> Bool {
 // Returns the plan with these cuts that meets both limits, if any pass mark gives one. It has the
 // highest such mark. The cuts can't be bolder than `boldest_cuts`.
 pub fn Sowing.qualifying_plan(self, cuts: Cuts) -> Plan? {
+  // A close call on one limit isn't worth settling if the other is surely broken.
+  if not @may_have_plan(cuts, cuts) { return none }
+
   mark = last_where(0, @unreachable_mark(), tried => @meets_limit(@plan(cuts, tried), :grower))
   plan = @plan(cuts, mark)
   if @meets_limit(plan, :buyer) { plan } else { none }

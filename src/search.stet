@@ -45,6 +45,11 @@ fn may_suffice(edit estimator: Estimator, trays: Size) -> Bool {
 // Returns the best plan of one stage or two, given the best of one.
 pub fn best_plan(edit estimator: Estimator, single_stage: Plan?) -> Plan? {
   request = estimator.request
+
+  // A perfect lot always takes the same path through a plan, so one batch of that many seeds does
+  // as well. Searching would only turn up a tie for each way to divide that batch.
+  if request.good == 100 { return single_stage }
+
   var search = Search {}
   if single_stage is some(plan) { search.offer(edit estimator, plan) }
   if single_stage is none and not may_suffice(edit estimator, request.bench) { return none }
