@@ -1,11 +1,10 @@
 // A plan's risks and average size, with no rounding. This is too slow to search with, so it settles
 // the search's close calls and checks its answer.
-//
-// A chance for n seeds is kept as a whole number, its *weight*, out of `odds.whole()` to the nth.
-import big { Integer }
+import big { Integer, power }
 import ./fraction { Fraction }
+import ./odds { Odds, all_germinate, neighbors_ratio, none_can_germinate }
 import ./plan { Plan }
-import ./request { Party, Rate, Request, certain }
+import ./request { Party, Rate, Request }
 
 pub fn meets_limit(plan: Plan, request: Request, party: Party) -> Bool {
   risk(plan, request, party).compare(Fraction.of_percent(request.limit(party))) <= 0
@@ -21,7 +20,10 @@ pub fn risk(plan: Plan, request: Request, party: Party) -> Fraction {
 pub fn second_batch_chance(plan: Plan, rate: Rate) -> Fraction {
   odds = Odds.of(rate)
   tails = upper_tails(odds, plan.first, plan.fail_below, plan.pass_from)
-  Fraction { numerator: tails[0].sub(tails[tails.size - 1]), denominator: odds.total(plan.first) }
+  Fraction {
+    numerator: tails[0].sub(tails[tails.size - 1]),
+    denominator: total_weight(odds, plan.first),
+  }
 }
 
 pub fn average_seeds(plan: Plan, rate: Rate) -> Fraction {
@@ -30,40 +32,41 @@ pub fn average_seeds(plan: Plan, rate: Rate) -> Fraction {
   Fraction { numerator: seeds, denominator }
 }
 
-// A rate in its lowest terms, such as 9 to 1 for 90%, which keeps the weights short.
-data Odds { germinated: Size, dormant: Size } where 1 <= germinated + dormant <= certain
-
-fn Odds.of(rate: Rate) -> Odds {
-  common = rate.units.gcd(certain)
-  Odds { germinated: rate.units / common, dormant: (certain - rate.units) / common }
-}
-
-fn Odds.whole(self) -> Int { @germinated + @dormant }
-
 // Returns the weight of all of a batch's outcomes together.
-fn Odds.total(self, seeds: Size) -> Integer { Integer.from_int(@whole()).pow(seeds) }
+fn total_weight(odds: Odds, seeds: Size) -> Integer {
+  claim result.value() == power(odds.whole(), seeds)
+
+  Integer.from_int(odds.whole()).pow(seeds)
+}
 
 fn pass_chance(plan: Plan, odds: Odds) -> Fraction {
   Plan { first, second, fail_below, pass_from, total_to_pass } = plan
   first_tails = upper_tails(odds, first, fail_below, pass_from)
   second_tails = upper_tails(odds, second, total_to_pass - pass_from, total_to_pass - fail_below)
 
-  var passing = first_tails[pass_from - fail_below].mul(odds.total(second))
+  var passing = first_tails[pass_from - fail_below].mul(total_weight(odds, second))
   for count in reverse fail_below..pass_from {
     exactly = first_tails[count - fail_below].sub(first_tails[count - fail_below + 1])
     passing = passing.add(exactly.mul(second_tails[pass_from - count]))
   }
 
-  Fraction { numerator: passing, denominator: odds.total(first + second) }
+  Fraction { numerator: passing, denominator: total_weight(odds, first + second) }
 }
 
 // Returns the weight of at least `low` seeds germinating, then of at least `low` + 1, and so on
 // through `high`.
 fn upper_tails(odds: Odds, seeds: Size, low: Int, high: Int) -> List<Integer> {
   require low <= high
+  claim result.size == high - low + 1
+  claim every at in 0..result.size { result[at].value() == odds.at_least(seeds, low + at) }
 
   var tails = List<Integer>(), weight = Integer.from_int(0), tail = Integer.from_int(0)
   for count in reverse low..max(high, seeds) + 1 {
+    invariant weight.value() == odds.exactly(seeds, count)
+    invariant tail.value() == odds.at_least(seeds, count)
+    invariant tails.size == max(high + 1 - count, 0)
+    invariant every at in 0..tails.size { tails[at].value() == odds.at_least(seeds, high - at) }
+
     weight = weight_of(odds, seeds, count, weight)
     tail = tail.add(weight)
     if count <= high { tails.push(tail) }
@@ -74,13 +77,19 @@ fn upper_tails(odds: Odds, seeds: Size, low: Int, high: Int) -> List<Integer> {
 
 // Returns the weight of exactly `count` seeds germinating, given that of one more.
 fn weight_of(odds: Odds, seeds: Size, count: Int, one_more: Integer) -> Integer {
+  proved require one_more.value() == odds.exactly(seeds, count + 1)
+  claim result.value() == odds.exactly(seeds, count)
+
   if count < 0 or count > seeds { return Integer.from_int(0) }
   if odds.germinated == 0 {
-    return if count == 0 { odds.total(seeds) } else { Integer.from_int(0) }
+    proof none_can_germinate(odds, seeds, count)
+    return if count == 0 { total_weight(odds, seeds) } else { Integer.from_int(0) }
   }
 
+  proof all_germinate(odds, seeds)
   if count == seeds { return Integer.from_int(odds.germinated).pow(seeds) }
 
+  proof neighbors_ratio(odds, seeds, count)
   divisor = Integer.from_int((seeds - count) * odds.germinated)
   division = one_more.mul_int((count + 1) * odds.dormant).div_rem_floor(divisor)
     else panic("both factors of the divisor are positive")

@@ -1,4 +1,5 @@
 import ./helpers { Draw, usual_request }
+import ./request { certain }
 
 test "a small plan, worked by hand" {
   // Two seeds are sown. If just one comes up, a third decides.

@@ -1,0 +1,63 @@
+// The binomial distribution in whole numbers, as the claims about risks define it.
+//
+// A chance for n seeds is a whole number, its *weight*, out of `odds.whole()` to the nth power.
+import big { power }
+import ./request { Rate, certain }
+
+// A germination rate, such as 9 to 1 for 90%.
+pub data Odds { germinated: Size, dormant: Size } where 1 <= germinated + dormant <= certain
+
+// The odds are in their lowest terms, which keeps the weights short.
+pub fn Odds.of(rate: Rate) -> Odds {
+  claim result.germinated * certain == rate.units * (result.germinated + result.dormant)
+
+  common = rate.units.gcd(certain)
+  germinated = rate.units / common
+  Odds { germinated, dormant: certain / common - germinated }
+}
+
+pub fn Odds.whole(self) -> Int { @germinated + @dormant }
+
+// The weight of exactly `count` seeds germinating. The last seed either did or didn't.
+pub spec fn Odds.exactly(self, seeds: Int, count: Int) -> Int {
+  decreases seeds
+  claim if count < 0 or count > max(seeds, 0) { result == 0 }
+
+  if seeds <= 0 {
+    return if count == 0 { 1 } else { 0 }
+  }
+
+  @germinated * @exactly(seeds - 1, count - 1) + @dormant * @exactly(seeds - 1, count)
+}
+
+pub spec fn Odds.at_least(self, seeds: Int, count: Int) -> Int {
+  decreases seeds + 1 - count
+
+  if count > seeds { 0 } else { @exactly(seeds, count) + @at_least(seeds, count + 1) }
+}
+
+pub proof fn all_germinate(odds: Odds, seeds: Int) {
+  require seeds >= 0
+  claim odds.exactly(seeds, seeds) == power(odds.germinated, seeds)
+
+  if seeds > 0 { all_germinate(odds, seeds - 1) }
+}
+
+pub proof fn none_can_germinate(odds: Odds, seeds: Int, count: Int) {
+  require seeds >= 0, odds.germinated == 0
+  claim odds.exactly(seeds, count) == if count == 0 { power(odds.dormant, seeds) } else { 0 }
+
+  if seeds > 0 { none_can_germinate(odds, seeds - 1, count) }
+}
+
+// Each count's weight is a simple multiple of the next one's.
+pub proof fn neighbors_ratio(odds: Odds, seeds: Int, count: Int) {
+  require seeds >= 0
+  claim odds.exactly(seeds, count) * ((seeds - count) * odds.germinated)
+    == odds.exactly(seeds, count + 1) * ((count + 1) * odds.dormant)
+
+  if seeds > 0 {
+    neighbors_ratio(odds, seeds - 1, count - 1)
+    neighbors_ratio(odds, seeds - 1, count)
+  }
+}
