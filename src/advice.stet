@@ -2,6 +2,7 @@
 import ./estimates { Estimator }
 import ./exact
 import ./plan { Plan }
+import ./promise { keeps_promise }
 import ./request { Request }
 import ./search
 
@@ -11,8 +12,8 @@ pub type Advice {
   pub readonly single_stage: Plan?,  // the smallest single-stage test, if one fits the bench
 }
   // However the search changes, nothing reaches a card unless it passes the exact check.
-  claim qualifies(@plan, @request)
-  claim if @single_stage is some(single) { qualifies(single, @request) }
+  claim keeps_promise(@plan, @request)
+  claim if @single_stage is some(single) { keeps_promise(single, @request) }
 
 // Returns none if no plan that fits the bench meets both limits.
 pub fn advise(request: Request) -> Advice? {
@@ -30,6 +31,8 @@ pub fn advise(request: Request) -> Advice? {
 }
 
 fn qualifies(plan: Plan, request: Request) -> Bool {
+  claim result == keeps_promise(plan, request)
+
   plan.fits_bench(request)
     and exact.meets_limit(plan, request, :grower)
     and exact.meets_limit(plan, request, :buyer)

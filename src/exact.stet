@@ -2,11 +2,15 @@
 // the search's close calls and checks its answer.
 import big { Integer, power }
 import ./fraction { Fraction }
-import ./odds { Odds, all_germinate, neighbors_ratio, none_can_germinate }
+import ./odds { Odds, all_germinate, neighbors_ratio, no_count_is_negative, none_can_germinate }
 import ./plan { Plan }
+import ./promise
 import ./request { Party, Rate, Request }
 
 pub fn meets_limit(plan: Plan, request: Request, party: Party) -> Bool {
+  claim if party == :grower { result == promise.protects_grower(plan, request) }
+  claim if party == :buyer { result == promise.protects_buyer(plan, request) }
+
   risk(plan, request, party).compare(Fraction.of_percent(request.limit(party))) <= 0
 }
 
@@ -40,16 +44,25 @@ fn total_weight(odds: Odds, seeds: Size) -> Integer {
 }
 
 fn pass_chance(plan: Plan, odds: Odds) -> Fraction {
+  claim result.numerator.value() == promise.passing_weight(plan, odds, 0)
+  claim result.denominator.value() == promise.all_weight(plan, odds)
+
   Plan { first, second, fail_below, pass_from, total_to_pass } = plan
   first_tails = upper_tails(odds, first, fail_below, pass_from)
   second_tails = upper_tails(odds, second, total_to_pass - pass_from, total_to_pass - fail_below)
 
+  proof promise.early_passes_are_a_tail(plan, odds, pass_from)
   var passing = first_tails[pass_from - fail_below].mul(total_weight(odds, second))
   for count in reverse fail_below..pass_from {
+    invariant passing.value() == promise.passing_weight(plan, odds, count)
+
+    proof promise.late_passes_are_a_tail(plan, odds, count, 0)
+    proof no_count_is_negative(odds, second, total_to_pass - count)
     exactly = first_tails[count - fail_below].sub(first_tails[count - fail_below + 1])
     passing = passing.add(exactly.mul(second_tails[pass_from - count]))
   }
 
+  proof promise.early_failures_add_nothing(plan, odds, 0)
   Fraction { numerator: passing, denominator: total_weight(odds, first + second) }
 }
 

@@ -61,3 +61,11 @@ pub proof fn neighbors_ratio(odds: Odds, seeds: Int, count: Int) {
     neighbors_ratio(odds, seeds - 1, count)
   }
 }
+
+pub proof fn no_count_is_negative(odds: Odds, seeds: Int, count: Int) {
+  require seeds >= 0
+  decreases -count
+  claim odds.at_least(seeds, count) == odds.at_least(seeds, max(count, 0))
+
+  if count < 0 { no_count_is_negative(odds, seeds, count + 1) }
+}

@@ -1,0 +1,88 @@
+// What a recommended plan promises, in the spec's terms. Only claims use these definitions. They
+// follow the card's instructions for every count, and share no arithmetic with the code.
+import big { power }
+import ./odds { Odds }
+import ./plan { Plan }
+import ./request { Request, certain }
+
+// The chance that a good lot doesn't pass is at most the grower's limit.
+pub spec fn protects_grower(plan: Plan, request: Request) -> Bool {
+  odds = Odds.of(request.good)
+  all = all_weight(plan, odds)
+  (all - passing_weight(plan, odds, 0)) * certain <= request.grower_risk.units * all
+}
+
+// The chance that a poor lot passes is at most the buyer's limit.
+pub spec fn protects_buyer(plan: Plan, request: Request) -> Bool {
+  odds = Odds.of(request.poor)
+  passing_weight(plan, odds, 0) * certain <= request.buyer_risk.units * all_weight(plan, odds)
+}
+
+pub spec fn fills_whole_trays_on_bench(plan: Plan, request: Request) -> Bool {
+  plan.first % request.tray == 0
+    and plan.second % request.tray == 0
+    and plan.first / request.tray + plan.second / request.tray <= request.bench
+}
+
+pub spec fn keeps_promise(plan: Plan, request: Request) -> Bool {
+  protects_grower(plan, request)
+    and protects_buyer(plan, request)
+    and fills_whole_trays_on_bench(plan, request)
+}
+
+pub spec fn all_weight(plan: Plan, odds: Odds) -> Int {
+  power(odds.germinated + odds.dormant, plan.first + plan.second)
+}
+
+// The weight of the outcomes of both batches that pass the lot, with a first count of `from` or
+// more.
+pub spec fn passing_weight(plan: Plan, odds: Odds, from: Int) -> Int {
+  decreases plan.first + 1 - from
+
+  if from < 0 or from > plan.first { return 0 }
+  then_passing = match plan.after_first(from) {
+    :fail_lot => 0
+    :sow_again => second_passing_weight(plan, odds, from, 0)
+    :pass_lot => power(odds.germinated + odds.dormant, plan.second)
+  }
+
+  odds.exactly(plan.first, from) * then_passing + passing_weight(plan, odds, from + 1)
+}
+
+// The weight of the second counts, of `from` or more, that pass the lot after this first count.
+pub spec fn second_passing_weight(plan: Plan, odds: Odds, first_count: Size, from: Int) -> Int {
+  decreases plan.second + 1 - from
+
+  if from < 0 or from > plan.second { return 0 }
+  passes = plan.after_second(first_count + from) == :pass_lot
+  (if passes { odds.exactly(plan.second, from) } else { 0 })
+    + second_passing_weight(plan, odds, first_count, from + 1)
+}
+
+// The lemmas below turn those sums into the tails that the code adds up.
+
+pub proof fn early_passes_are_a_tail(plan: Plan, odds: Odds, from: Int) {
+  require from >= plan.pass_from
+  decreases plan.first + 1 - from
+  claim passing_weight(plan, odds, from)
+    == odds.at_least(plan.first, from) * power(odds.germinated + odds.dormant, plan.second)
+
+  if from <= plan.first { early_passes_are_a_tail(plan, odds, from + 1) }
+}
+
+pub proof fn early_failures_add_nothing(plan: Plan, odds: Odds, from: Int) {
+  require 0 <= from <= plan.fail_below
+  decreases plan.fail_below - from
+  claim passing_weight(plan, odds, from) == passing_weight(plan, odds, plan.fail_below)
+
+  if from < plan.fail_below { early_failures_add_nothing(plan, odds, from + 1) }
+}
+
+pub proof fn late_passes_are_a_tail(plan: Plan, odds: Odds, first_count: Size, from: Int) {
+  require from >= 0
+  decreases plan.second + 1 - from
+  claim second_passing_weight(plan, odds, first_count, from)
+    == odds.at_least(plan.second, max(from, plan.total_to_pass - first_count))
+
+  if from <= plan.second { late_passes_are_a_tail(plan, odds, first_count, from + 1) }
+}
