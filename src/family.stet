@@ -21,6 +21,13 @@ pub data Family { first: Size, second_trays: Span, fail_below: Span, pass_from: 
     fail_below.high < pass_from.low,
     pass_from.high <= first + 1
 
+// Whether the family has the plans with this second batch and these cuts.
+spec fn Family.has(self, second_trays: Int, fail_below: Int, pass_from: Int) -> Bool {
+  @second_trays.low <= second_trays <= @second_trays.high
+    and @fail_below.low <= fail_below <= @fail_below.high
+    and @pass_from.low <= pass_from <= @pass_from.high
+}
+
 // These cuts call for a second batch least often, and so use the fewest seeds.
 pub fn Family.narrowest_cuts(self) -> Cuts {
   Cuts { fail_below: @fail_below.high, pass_from: @pass_from.low }
@@ -48,6 +55,16 @@ pub fn Family.is_sprawling(self) -> Bool { @second_trays.high > 2 * @second_tray
 // Splits the span that makes the most difference to the seeds that a good lot uses, given what the
 // first batch of such a lot gives. Returns none if there's only one choice in each span.
 pub fn Family.split(self, good: Distribution) -> (Family, Family)? {
+  // No plan is lost: each is in one of the parts.
+  claim if result is some((one, other)) {
+    one.first == @first and other.first == @first and every trays: Int, low: Int, high: Int {
+      @has(trays, low, high) == (one.has(trays, low, high) or other.has(trays, low, high))
+    }
+  }
+
+  claim (result is none)
+    == (@second_trays.is_single() and @fail_below.is_single() and @pass_from.is_single())
+
   (low, high) = (@second_trays.low, @second_trays.high)
   if @is_sprawling() { return @split_second_after(2 * low) }
 
