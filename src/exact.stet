@@ -75,6 +75,7 @@ fn upper_tails(odds: Odds, seeds: Size, low: Int, high: Int) -> List<Integer> {
 
   var tails = List<Integer>(), weight = Integer.from_int(0), tail = Integer.from_int(0)
   for count in reverse low..max(high, seeds) + 1 {
+    // Between passes, these stand at the lowest count that has been added.
     invariant weight.value() == odds.exactly(seeds, count)
     invariant tail.value() == odds.at_least(seeds, count)
     invariant tails.size == max(high + 1 - count, 0)
