@@ -18,3 +18,9 @@
 
 ## Other rules
 - A risk that's exactly at its limit meets it.
+- A risk limit has to be above 0% and below 100%. A rate may be 0% or 100%.
+- The card rounds risks up, so that none looks smaller than it is.
+- A test always sows at least one tray, even if the limits are so loose that a guess would meet them.
+- If the search comes to a batch of more than about 7 billion seeds, where rounding may pass 0.1%, it
+  stops with exit code 3.
+- A bench of more than 2^48 seeds is refused, so that counts of seeds can't overflow.
