@@ -27,6 +27,20 @@ test "so it is with thousands of seeds" {
   expect_close_to_exact(plan, Request { ..usual_request, poor: 89 })
 }
 
+test "so it is at a lab's sizes, for cuts on each side of the counts that are left out" {
+  request = Request { ..usual_request, good: 70, poor: 65 }
+  var estimator = Estimator.new(request)
+  kept = estimator.good_counts(500)
+  (lowest, end) = (kept.lowest, kept.lowest + kept.chances.size)
+  expect lowest > 100 and end < 490
+
+  fail_below = each(0, lowest - 1, lowest, lowest + 1, 330)
+  pass_from = each(345, end - 1, end, end + 1, 501)
+  total_to_pass = each(300, 540, 780)
+  plan = Plan { first: 500, second: 300, fail_below, pass_from, total_to_pass }
+  expect_close_to_exact(plan, request)
+}
+
 test "a cut that's exactly at a limit is allowed" {
   // Of two seeds, a good lot loses at least one 19% of the time, and a poor lot none 64%.
   var at_limits = Estimator.new(Request { ..usual_request, grower_risk: 19, buyer_risk: 64 })

@@ -1,0 +1,6 @@
+#!/bin/sh
+# Tries all of test/lab_sizes.py's requests, which takes about two minutes. Run `stet build` first.
+set -eu
+
+top=$(dirname "$0")/..
+PROGRAM=${PROGRAM:-$top/tmp/main} exec "$top/test/lab_sizes.py" --all
