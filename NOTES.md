@@ -1,6 +1,11 @@
 # Notes
 
 ## Open questions about the spec
+- **May the pass mark on the total depend on the first count?** The program assumes not. Here and in
+  the rules below, a *plan* has two cuts on the first count, one size of second batch and one pass
+  mark on the total. If other cards count as "qualifying plans", the program doesn't meet the spec,
+  since they can use fewer seeds, and can fit where no plan does. README.md has an example of each.
+  Taking them in would need another search, and a card with a pass mark for each first count.
 - **Do both batches have to fit on the bench together?** The program assumes so, which is safe if
   the first trays stay there. A lab that clears the bench between batches could run larger plans,
   and those aren't searched.

@@ -60,7 +60,8 @@ fn risks(plan: Plan, request: Request) -> Text {
   unicode.format_table(lines, [:left, :right])
 }
 
-const no_savings = "This is a single-stage test. No two-stage test that fits uses fewer seeds.\n"
+const no_savings = "This is a single-stage test.\n"
+  + "No two-stage test with one final pass mark fits and uses fewer seeds.\n"
 
 fn savings(advice: Advice) -> Text {
   usage(advice.plan, advice.request) + "\n" + comparison(advice)

@@ -18,9 +18,8 @@ fn main() -> u8 {
 }
 
 fn report_nothing_fits(request: Request) -> u8 {
-  bench = system.unquoted_line(batch(request.bench_seeds(), request))
-  io.report(
-    exit_nothing_fits,
-    "seedplan: nothing fits on the bench: no test of up to {bench} meets both risk limits",
-  )
+  bench = batch(request.bench_seeds(), request)
+  reason =
+    system.unquoted_line("no test of up to {bench} with one final pass mark meets both risk limits")
+  io.report(exit_nothing_fits, "seedplan: nothing fits on the bench: {reason}")
 }

@@ -45,7 +45,8 @@ const one_tray_card = """
   Grower's risk (a good lot fails)  3.3400%  limit 5%
   Buyer's risk (a poor lot passes)  0.2039%  limit 10%
 
-  This is a single-stage test. No two-stage test that fits uses fewer seeds.
+  This is a single-stage test.
+  No two-stage test with one final pass mark fits and uses fewer seeds.
 
   """
 
@@ -57,7 +58,8 @@ test "when one tray is enough, the card has one step" with scenarios {
 }
 
 test "when nothing fits on the bench, the program says so" with scenarios {
-  message = "nothing fits on the bench: no test of up to 100 seeds (4 trays) meets both risk limits"
+  message = "nothing fits on the bench: no test of up to 100 seeds (4 trays)"
+    + " with one final pass mark meets both risk limits"
   with_tool(() => {
     expect run_command(usual.replace("bench 8", "bench 4"))
       == CommandResult { exit_code: 1, stderr: "seedplan: {message}\n" }
