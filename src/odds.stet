@@ -69,3 +69,34 @@ pub proof fn no_count_is_negative(odds: Odds, seeds: Int, count: Int) {
 
   if count < 0 { no_count_is_negative(odds, seeds, count + 1) }
 }
+
+pub proof fn tail_without_seeds(odds: Odds, count: Int) {
+  claim odds.at_least(0, count) == if count <= 0 { 1 } else { 0 }
+
+  no_count_is_negative(odds, 0, count)
+}
+
+pub proof fn tail_by_last_seed(odds: Odds, seeds: Int, count: Int) {
+  require seeds > 0
+  decreases seeds + 1 - count
+  claim odds.at_least(seeds, count)
+    == odds.germinated * odds.at_least(seeds - 1, count - 1)
+      + odds.dormant * odds.at_least(seeds - 1, count)
+
+  if count <= seeds { tail_by_last_seed(odds, seeds, count + 1) }
+}
+
+// The exact distribution sums to one.
+pub proof fn tail_of_all(odds: Odds, seeds: Int, count: Int) {
+  require seeds >= 0, count <= 0
+  decreases seeds
+  claim odds.at_least(seeds, count) == power(odds.whole(), seeds)
+
+  if seeds == 0 {
+    tail_without_seeds(odds, count)
+  } else {
+    tail_by_last_seed(odds, seeds, count)
+    tail_of_all(odds, seeds - 1, count - 1)
+    tail_of_all(odds, seeds - 1, count)
+  }
+}
