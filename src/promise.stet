@@ -3,7 +3,7 @@
 import big { power }
 import ./odds { Odds }
 import ./plan { Plan }
-import ./request { Request, certain }
+import ./request { Party, Request, certain }
 
 // The chance that a good lot doesn't pass is at most the grower's limit.
 pub spec fn protects_grower(plan: Plan, request: Request) -> Bool {
@@ -32,6 +32,14 @@ pub spec fn keeps_promise(plan: Plan, request: Request) -> Bool {
 
 pub spec fn all_weight(plan: Plan, odds: Odds) -> Int {
   power(odds.germinated + odds.dormant, plan.first + plan.second)
+}
+
+// The weight of the outcomes that hurt this party.
+pub spec fn risk_weight(plan: Plan, odds: Odds, party: Party) -> Int {
+  match party {
+    :grower => all_weight(plan, odds) - passing_weight(plan, odds, 0)
+    :buyer => passing_weight(plan, odds, 0)
+  }
 }
 
 // The weight of the outcomes of both batches that pass the lot, with a first count of `from` or

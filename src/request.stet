@@ -43,3 +43,11 @@ pub fn Request.limit(self, party: Party) -> Risk {
     :buyer => @buyer_risk
   }
 }
+
+// The rate of the lots that can hurt this party.
+pub fn Request.rate(self, party: Party) -> Rate {
+  match party {
+    :grower => @good
+    :buyer => @poor
+  }
+}

@@ -1,0 +1,82 @@
+// If a plan fails good lots too often, so does any stricter one, and if it passes poor lots too
+// often, so does any more lenient one. Only proofs use this.
+import big { power }
+import ./odds { Odds }
+import ./plan { Plan }
+import ./promise { all_weight, protects_buyer, protects_grower, risk_weight }
+import ./request { Party, Request, certain }
+import ./walk { Rest, start, walk_is_the_plan }
+
+// Whether one plan passes a lot only when the other does. Either it fails every first count that
+// the other doesn't pass at once, or the two have the same batches and none of its marks is lower.
+pub spec fn is_stricter(strict: Rest, lenient: Rest) -> Bool {
+  has_higher_marks = strict.second == lenient.second
+    and strict.pass_from >= lenient.pass_from
+    and strict.total_to_pass >= lenient.total_to_pass
+
+  strict.first == lenient.first
+    and strict.fail_below >= lenient.fail_below
+    and (strict.fail_below >= lenient.pass_from or has_higher_marks)
+}
+
+pub proof fn stricter_shifts_the_risk(strict: Plan, lenient: Plan, request: Request) {
+  require is_stricter(start(strict), start(lenient))
+  claim if protects_grower(strict, request) { protects_grower(lenient, request) }
+  claim if protects_buyer(lenient, request) { protects_buyer(strict, request) }
+
+  seeds = strict.first + strict.second + lenient.second
+  limits_by_walk(strict, request, seeds)
+  limits_by_walk(lenient, request, seeds)
+  stricter_passes_less(start(strict), start(lenient), Odds.of(request.good), seeds)
+  stricter_passes_less(start(strict), start(lenient), Odds.of(request.poor), seeds)
+}
+
+proof fn stricter_passes_less(strict: Rest, lenient: Rest, odds: Odds, seeds: Int) {
+  require is_stricter(strict, lenient)
+  decreases seeds
+  claim strict.passing(odds, seeds) <= lenient.passing(odds, seeds)
+
+  if seeds > 0 {
+    stricter_passes_less(strict.after(1), lenient.after(1), odds, seeds - 1)
+    stricter_passes_less(strict.after(0), lenient.after(0), odds, seeds - 1)
+  }
+}
+
+// Whether a plan meets a limit doesn't depend on how many spare seeds its walk has.
+pub proof fn limits_by_walk(plan: Plan, request: Request, seeds: Int) {
+  require seeds >= plan.first + plan.second
+
+  spec good = Odds.of(request.good)
+  spec poor = Odds.of(request.poor)
+  claim protects_grower(plan, request)
+    == ((power(good.whole(), seeds) - start(plan).passing(good, seeds)) * certain
+      <= request.grower_risk.units * power(good.whole(), seeds))
+  claim protects_buyer(plan, request)
+    == (start(plan).passing(poor, seeds) * certain
+      <= request.buyer_risk.units * power(poor.whole(), seeds))
+
+  risk_by_walk(plan, good, :grower, request.grower_risk.units, seeds)
+  risk_by_walk(plan, poor, :buyer, request.buyer_risk.units, seeds)
+}
+
+proof fn risk_by_walk(plan: Plan, odds: Odds, party: Party, limit: Int, seeds: Int) {
+  require seeds >= plan.first + plan.second
+
+  spec all = power(odds.whole(), seeds)
+  spec passing = start(plan).passing(odds, seeds)
+  spec risk = if party == :grower { all - passing } else { passing }
+  claim (risk * certain <= limit * all)
+    == (risk_weight(plan, odds, party) * certain <= limit * all_weight(plan, odds))
+
+  spare = seeds - plan.first - plan.second
+  scale = power(odds.whole(), spare)
+  walk_is_the_plan(plan, odds, seeds)
+  big.exponents_add(odds.whole(), plan.first + plan.second, spare)
+  prove all == all_weight(plan, odds) * scale
+  prove risk == risk_weight(plan, odds, party) * scale
+  scaling_keeps_order(
+    risk_weight(plan, odds, party) * certain,
+    limit * all_weight(plan, odds),
+    scale,
+  )
+}
