@@ -100,3 +100,54 @@ pub proof fn tail_of_all(odds: Odds, seeds: Int, count: Int) {
     tail_of_all(odds, seeds - 1, count)
   }
 }
+
+// The same odds, with dormant seeds counted in place of those that germinate.
+pub fn Odds.reversed(self) -> Odds { Odds { germinated: @dormant, dormant: @germinated } }
+
+pub proof fn reversing_mirrors(odds: Odds, seeds: Int, count: Int) {
+  require seeds >= 0
+  decreases seeds
+  claim odds.reversed().exactly(seeds, seeds - count) == odds.exactly(seeds, count)
+  claim odds.reversed().at_least(seeds, seeds + 1 - count) + odds.at_least(seeds, count)
+    == power(odds.whole(), seeds)
+
+  if seeds == 0 {
+    tail_without_seeds(odds, count)
+    tail_without_seeds(odds.reversed(), 1 - count)
+  } else {
+    reversing_mirrors(odds, seeds - 1, count - 1)
+    reversing_mirrors(odds, seeds - 1, count)
+    tail_by_last_seed(odds, seeds, count)
+    tail_by_last_seed(odds.reversed(), seeds, seeds + 1 - count)
+  }
+}
+
+pub proof fn weights_are_not_negative(odds: Odds, seeds: Int, count: Int) {
+  decreases seeds
+  claim odds.exactly(seeds, count) >= 0
+
+  if seeds > 0 {
+    weights_are_not_negative(odds, seeds - 1, count - 1)
+    weights_are_not_negative(odds, seeds - 1, count)
+  }
+}
+
+pub proof fn tails_shrink(odds: Odds, seeds: Int, from: Int, to: Int) {
+  require from <= to
+  decreases to - from
+  claim odds.at_least(seeds, from) >= odds.at_least(seeds, to)
+
+  if from < to {
+    weights_are_not_negative(odds, seeds, from)
+    tails_shrink(odds, seeds, from + 1, to)
+  }
+}
+
+pub proof fn tail_is_a_chance(odds: Odds, seeds: Int, count: Int) {
+  require seeds >= 0
+  claim 0 <= odds.at_least(seeds, count) <= power(odds.whole(), seeds)
+
+  tails_shrink(odds, seeds, count, max(count, seeds + 1))
+  tails_shrink(odds, seeds, min(count, 0), count)
+  tail_of_all(odds, seeds, min(count, 0))
+}
