@@ -18,6 +18,17 @@ pub spec fn protects_buyer(plan: Plan, request: Request) -> Bool {
   passing_weight(plan, odds, 0) * certain <= request.buyer_risk.units * all_weight(plan, odds)
 }
 
+pub spec fn protects(plan: Plan, request: Request, party: Party) -> Bool {
+  match party {
+    :grower => protects_grower(plan, request)
+    :buyer => protects_buyer(plan, request)
+  }
+}
+
+pub spec fn protects_both(plan: Plan, request: Request) -> Bool {
+  protects_grower(plan, request) and protects_buyer(plan, request)
+}
+
 pub spec fn fills_whole_trays_on_bench(plan: Plan, request: Request) -> Bool {
   plan.first % request.tray == 0
     and plan.second % request.tray == 0
