@@ -1,22 +1,38 @@
-// Quick answers about risks, from floating point. Each allows for rounding, so that none is wrong:
-// a close call is either settled exactly, or answered "maybe".
+// Quick answers about risks. Floating point finds the cuts and pass marks that matter, but rules
+// nothing out: each "no" comes from a proved lower bound, or else from exact arithmetic.
 import ./binomial { Distribution, rounding }
 import ./bisect { last_where }
 import ./exact
 import ./plan { Plan }
+import ./promise { protects, protects_both, protects_buyer, protects_grower }
 import ./request { Party, Request }
+import ./risk_bounds { BatchBounds, RiskBounds }
+import ./stricter { stricter_shifts_the_risk }
 
 // What a batch of some size gives, from each kind of lot.
-type Batch { seeds: Size, good: Frozen<Distribution>, poor: Frozen<Distribution> }
+type Batch {
+  seeds: Size,
+  good: Frozen<Distribution>,
+  poor: Frozen<Distribution>,
+  bounds: Frozen<BatchBounds>,
+}
 
 // Keeps each batch size's distributions, since a search asks for the same ones many times.
 pub type Estimator { pub readonly request: Request, batches: Map<Size, Batch> }
+  claim every seeds, batch in @batches {
+    batch.seeds == seeds and batch.bounds.are_for(@request, seeds)
+  }
 
 pub fn Estimator.new(request: Request) -> Estimator { Estimator { request, batches: Map() } }
 
 pub fn Estimator.sowing(edit self, first: Size, second: Size) -> Sowing {
+  claim @request == old @request
+  claim if succeeds { result.is_of(@request, first, second) }
+
+  (one, other) = (@batch(first), @batch(second))
+  bounds = RiskBounds.new(@request, one.bounds, other.bounds)
   margin = 4.0 * (rounding(first) + rounding(second))
-  Sowing { request: @request, first: @batch(first), second: @batch(second), margin }
+  Sowing { first: one, second: other, bounds, margin }
 }
 
 // Returns what a batch of this many seeds from a good lot gives.
@@ -30,11 +46,16 @@ pub fn Estimator.average_bounds(edit self, first: Size, second: Size, cuts: Cuts
 }
 
 fn Estimator.batch(edit self, seeds: Size) -> Batch {
+  claim @request == old @request
+  claim if succeeds {
+    result.seeds == seeds and result.bounds.are_for(@request, seeds)
+  }
+
   if @batches.get(seeds) is some(known) { return known }
 
   good = Frozen.of(Distribution.new(seeds, @request.good))
   poor = Frozen.of(Distribution.new(seeds, @request.poor))
-  batch = Batch { seeds, good, poor }
+  batch = Batch { seeds, good, poor, bounds: Frozen.of(BatchBounds.new(@request, seeds)) }
   @batches[seeds] = batch
   batch
 }
@@ -46,22 +67,90 @@ pub fn Cuts.of(plan: Plan) -> Cuts {
   Cuts { fail_below: plan.fail_below, pass_from: plan.pass_from }
 }
 
+// Whether the plan's cuts are no lower than the lenient ones, and no higher than the strict ones.
+pub spec fn cuts_between(plan: Plan, lenient: Cuts, strict: Cuts) -> Bool {
+  lenient.fail_below <= plan.fail_below <= strict.fail_below
+    and lenient.pass_from <= plan.pass_from <= strict.pass_from
+}
+
 // A first and a second batch, whose sizes are fixed but whose counts are still to be chosen.
 pub type Sowing {
-  request: Request,
   first: Batch,
   second: Batch,
+  bounds: RiskBounds,
   margin: F64,  // how far an estimate has to be from a limit, relative to it, to be trusted
+}
+  claim @first.seeds == @bounds.first.good.seeds and @second.seeds == @bounds.second.good.seeds
+
+pub spec fn Sowing.is_of(self, request: Request, first: Int, second: Int) -> Bool {
+  @bounds.request == request and @first.seeds == first and @second.seeds == second
 }
 
 // Returns the highest count below which the first batch may fail lots, and the lowest from which it
 // may pass them. Going past either breaks a limit, whatever else the plan does. If the two meet or
 // cross, the first batch is a test by itself.
 pub fn Sowing.boldest_cuts(self) -> Cuts {
+  proved require @second.seeds == 0
+  claim every other: Plan {
+    if other.first == @first.seeds and protects_both(other, @bounds.request) {
+      other.fail_below <= result.fail_below and other.pass_from >= result.pass_from
+    }
+  }
+
   seeds = @first.seeds
-  fail_below = last_where(0, seeds, count => @meets_limit(Plan.single_stage(seeds, count), :grower))
-  too_low = last_where(0, seeds, count => not @meets_limit(Plan.single_stage(seeds, count), :buyer))
-  Cuts { fail_below, pass_from: too_low + 1 }
+  fail_below = @highest_failing_cut()
+  pass_from = @lowest_passing_cut()
+  prove every other: Plan {
+    if other.first == seeds and protects_both(other, @bounds.request) {
+      other.fail_below <= fail_below and other.pass_from >= pass_from
+    }
+  } by {
+    if other.fail_below > fail_below {
+      stricter_shifts_the_risk(other, Plan.single_stage(seeds, fail_below + 1), @bounds.request)
+    }
+
+    if other.pass_from < pass_from {
+      stricter_shifts_the_risk(Plan.single_stage(seeds, pass_from - 1), other, @bounds.request)
+    }
+  }
+
+  Cuts { fail_below, pass_from }
+}
+
+fn Sowing.highest_failing_cut(self) -> Size {
+  proved require @second.seeds == 0
+  claim result > @first.seeds
+    or not protects_grower(Plan.single_stage(@first.seeds, result + 1), @bounds.request)
+
+  seeds = @first.seeds
+  last_where(0, seeds + 1, cut => @meets_limit(Plan.single_stage(seeds, cut), :grower))
+}
+
+fn Sowing.lowest_passing_cut(self) -> Size {
+  proved require @second.seeds == 0
+  claim result <= @first.seeds + 1
+  claim result == 0
+    or not protects_buyer(Plan.single_stage(@first.seeds, result - 1), @bounds.request)
+
+  // The bisection never tries its low end, so there's always a cut below.
+  seeds = @first.seeds
+  last_where(0, seeds + 1, cut => not @meets_limit(Plan.single_stage(seeds, cut - 1), :buyer))
+}
+
+// Returns false only if no plan with as few seeds as the first batch meets both limits.
+pub fn Sowing.first_batch_may_suffice(self) -> Bool {
+  proved require @second.seeds == 0
+  claim result or every other: Plan {
+    if other.first + other.second <= @first.seeds { not protects_both(other, @bounds.request) }
+  }
+
+  seeds = @first.seeds
+  mark = @highest_possible_mark(Cuts { fail_below: 0, pass_from: seeds + 1 })
+  mark == @unreachable_mark()
+    or not @bounds.mix_breaks_limits(
+      Plan.single_stage(seeds, mark),
+      Plan.single_stage(seeds, mark + 1),
+    )
 }
 
 // Returns false only if no way of judging the second batch meets both limits, given these cuts.
@@ -70,32 +159,82 @@ pub fn Sowing.boldest_cuts(self) -> Cuts {
 // decide the count just under it. A smaller second batch or narrower cuts can't do better, because
 // this test could ignore the extra seeds, or decide from the first batch alone.
 pub fn Sowing.may_suffice(self, cuts: Cuts) -> Bool {
-  mark = @highest_possible_mark(cuts)
-  var buyer_risk = @risk(:buyer, cuts, mark)
-  if mark < @unreachable_mark() {
-    (lenient, strict) = (@risk(:grower, cuts, mark), @risk(:grower, cuts, mark + 1))
-    coin = (@loose_limit(:grower) - lenient) / (strict - lenient)
-    buyer_risk = (1.0 - coin) * buyer_risk + coin * @risk(:buyer, cuts, mark + 1)
+  claim result or every other: Plan {
+    if other.first == @first.seeds
+        and other.second <= @second.seeds
+        and other.fail_below >= cuts.fail_below
+        and other.pass_from <= cuts.pass_from {
+      not protects_both(other, @bounds.request)
+    }
   }
 
-  buyer_risk <= @loose_limit(:buyer)
+  mark = @highest_possible_mark(cuts)
+  mark == @unreachable_mark()
+    or not @bounds.mix_breaks_limits(@plan(cuts, mark), @plan(cuts, mark + 1))
 }
 
 // Returns false only if no plan with these batches, and cuts between the two, meets both limits.
 // Unlike `may_suffice` it allows no coin, so it rules out the plans that only a coin would save.
 pub fn Sowing.may_have_plan(self, lenient: Cuts, strict: Cuts) -> Bool {
-  @risk(:buyer, strict, @highest_possible_mark(lenient)) <= @loose_limit(:buyer)
+  claim result or @has_no_plan(lenient, strict)
+
+  mark = @highest_possible_mark(lenient)
+  if not @bounds.breaks_limit(@plan(strict, mark), :buyer) { return true }
+  if mark < @unreachable_mark() and not @bounds.breaks_limit(@plan(lenient, mark + 1), :grower) {
+    return true
+  }
+
+  proof no_mark_is_left(self, lenient, strict, mark)
+  false
 }
 
 // Returns the plan with these cuts that meets both limits, if any pass mark gives one. It has the
 // highest such mark. The cuts can't be bolder than `boldest_cuts`.
 pub fn Sowing.qualifying_plan(self, cuts: Cuts) -> Plan? {
+  claim if result is none { @has_no_plan(cuts, cuts) }
+  claim if result is some(plan) { @bounds.can_judge(plan) and Cuts.of(plan) == cuts }
+
   // A close call on one limit isn't worth settling if the other is surely broken.
   if not @may_have_plan(cuts, cuts) { return none }
 
   mark = last_where(0, @unreachable_mark(), tried => @meets_limit(@plan(cuts, tried), :grower))
   plan = @plan(cuts, mark)
-  if @meets_limit(plan, :buyer) { plan } else { none }
+  if @meets_limit(plan, :buyer) { return plan }
+
+  proof no_mark_is_left(self, cuts, cuts, mark)
+  none
+}
+
+pub spec fn Sowing.has_no_plan(self, lenient: Cuts, strict: Cuts) -> Bool {
+  every other: Plan {
+    if @bounds.can_judge(other) and cuts_between(other, lenient, strict) {
+      not protects_both(other, @bounds.request)
+    }
+  }
+}
+
+// This mark is too low for the buyer even with the strict cuts, and the next is too high for the
+// grower even with the lenient ones.
+proof fn no_mark_is_left(sowing: Sowing, lenient: Cuts, strict: Cuts, mark: Size) {
+  spec request = sowing.bounds.request
+
+  require not protects_buyer(sowing.plan(strict, mark), request)
+  require mark == sowing.unreachable_mark()
+    or not protects_grower(sowing.plan(lenient, mark + 1), request)
+
+  claim sowing.has_no_plan(lenient, strict)
+
+  prove every other: Plan {
+    if sowing.bounds.can_judge(other) and cuts_between(other, lenient, strict) {
+      not protects_both(other, request)
+    }
+  } by {
+    if other.total_to_pass <= mark {
+      stricter_shifts_the_risk(sowing.plan(strict, mark), other, request)
+    } else {
+      stricter_shifts_the_risk(other, sowing.plan(lenient, mark + 1), request)
+    }
+  }
 }
 
 fn Sowing.plan(self, cuts: Cuts, total_to_pass: Size) -> Plan {
@@ -103,20 +242,24 @@ fn Sowing.plan(self, cuts: Cuts, total_to_pass: Size) -> Plan {
   Plan { first: @first.seeds, second: @second.seeds, fail_below, pass_from, total_to_pass }
 }
 
-// Any higher pass mark on the total surely breaks the grower's limit.
+// By the estimates, any higher pass mark on the total breaks the grower's limit.
 fn Sowing.highest_possible_mark(self, cuts: Cuts) -> Size {
   last_where(0, @unreachable_mark(), mark => @risk(:grower, cuts, mark) <= @loose_limit(:grower))
 }
 
 fn Sowing.unreachable_mark(self) -> Size { @first.seeds + @second.seeds + 1 }
 
+// A "yes" may rest on an estimate, since the plan that's recommended is checked again.
 fn Sowing.meets_limit(self, plan: Plan, party: Party) -> Bool {
+  require @bounds.can_judge(plan)
+  claim result or not protects(plan, @bounds.request, party)
+
   risk = @risk(party, Cuts.of(plan), plan.total_to_pass)
-  if risk > @loose_limit(party) { return false }
-  risk < @limit(party) * (1.0 - @margin) or exact.meets_limit(plan, @request, party)
+  if risk < @limit(party) * (1.0 - @margin) { return true }
+  not @bounds.breaks_limit(plan, party) and exact.meets_limit(plan, @bounds.request, party)
 }
 
-fn Sowing.limit(self, party: Party) -> F64 { F64(@request.limit(party)) / 100.0 }
+fn Sowing.limit(self, party: Party) -> F64 { F64(@bounds.request.limit(party)) / 100.0 }
 
 // An estimate above this is surely above the limit.
 fn Sowing.loose_limit(self, party: Party) -> F64 { @limit(party) * (1.0 + @margin) }

@@ -48,7 +48,7 @@ pub fn RiskBounds.new(
   RiskBounds { request, first, second }
 }
 
-pub spec fn RiskBounds.can_judge(self, plan: Plan) -> Bool {
+pub fn RiskBounds.can_judge(self, plan: Plan) -> Bool {
   plan.first == @first.good.seeds and plan.second == @second.good.seeds
 }
 

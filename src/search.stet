@@ -39,7 +39,7 @@ fn fewest_conceivable_trays(edit estimator: Estimator) -> Size? {
 
 fn may_suffice(edit estimator: Estimator, trays: Size) -> Bool {
   seeds = trays * estimator.request.tray
-  estimator.sowing(seeds, 0).may_suffice(Cuts { fail_below: 0, pass_from: seeds + 1 })
+  estimator.sowing(seeds, 0).first_batch_may_suffice()
 }
 
 // Returns the best plan of one stage or two, given the best of one.
