@@ -41,6 +41,15 @@ pub spec fn keeps_promise(plan: Plan, request: Request) -> Bool {
     and fills_whole_trays_on_bench(plan, request)
 }
 
+// No single-stage test that keeps the promise is smaller than this one. If this is none, none does.
+pub spec fn is_smallest_single_stage(found: Plan?, request: Request) -> Bool {
+  (if found is some(plan) { plan.second == 0 } else { true }) and every other: Plan {
+    if other.second == 0 and keeps_promise(other, request) {
+      found is some(plan) and plan.first <= other.first
+    }
+  }
+}
+
 pub spec fn all_weight(plan: Plan, odds: Odds) -> Int {
   power(odds.germinated + odds.dormant, plan.first + plan.second)
 }

@@ -8,14 +8,23 @@ import ./estimates { Cuts, Estimator }
 import ./exact
 import ./family { Family, Span }
 import ./plan { Plan }
-import ./request { Rate }
+import ./promise { is_smallest_single_stage, keeps_promise }
+import ./request { Rate, Request }
 
 // Returns the smallest single-stage test that meets both limits and fits the bench.
 pub fn best_single_stage(edit estimator: Estimator) -> Plan? {
+  claim estimator.request == old estimator.request
+  claim if succeeds { is_smallest_single_stage(result, estimator.request) }
+
   request = estimator.request
 
   // One more tray can spoil a test, since counts are whole numbers. So each size has to be tried.
-  for trays in (try fewest_conceivable_trays(edit estimator))..=request.bench {
+  for trays in (try fewest_conceivable_trays(edit estimator))..request.bench + 1 {
+    invariant estimator.request == request
+    invariant every other: Plan {
+      if other.second == 0 and keeps_promise(other, request) { other.first / request.tray >= trays }
+    }
+
     seeds = trays * request.tray
     cuts = estimator.sowing(seeds, 0).boldest_cuts()
     if cuts.pass_from <= cuts.fail_below { return Plan.single_stage(seeds, cuts.fail_below) }
@@ -27,9 +36,21 @@ pub fn best_single_stage(edit estimator: Estimator) -> Plan? {
 // No test of any kind meets both limits with fewer trays than this in all. Returns none if the
 // whole bench is too few. It doubles its way up, so that a huge bench costs nothing.
 fn fewest_conceivable_trays(edit estimator: Estimator) -> Size? {
-  bench = estimator.request.bench
+  claim estimator.request == old estimator.request
+  claim if succeeds {
+    if result is some(trays) {
+      trays <= estimator.request.bench and are_too_few(trays - 1, estimator.request)
+    } else {
+      are_too_few(estimator.request.bench, estimator.request)
+    }
+  }
+
+  request = estimator.request
+  bench = request.bench
   var too_few = 0, trays = 1
   while not may_suffice(edit estimator, trays) {
+    invariant estimator.request == request and trays <= bench and are_too_few(too_few, request)
+
     if trays == bench { return none }
     (too_few, trays) = (trays, min(2 * trays, bench))
   }
@@ -37,7 +58,17 @@ fn fewest_conceivable_trays(edit estimator: Estimator) -> Size? {
   last_where(too_few, trays - 1, fewer => not may_suffice(edit estimator, fewer)) + 1
 }
 
+// Every qualifying plan takes more trays than this, with both batches together.
+spec fn are_too_few(trays: Int, request: Request) -> Bool {
+  every other: Plan {
+    if keeps_promise(other, request) { other.first + other.second > trays * request.tray }
+  }
+}
+
 fn may_suffice(edit estimator: Estimator, trays: Size) -> Bool {
+  claim estimator.request == old estimator.request
+  claim if succeeds { result or are_too_few(trays, estimator.request) }
+
   seeds = trays * estimator.request.tray
   estimator.sowing(seeds, 0).first_batch_may_suffice()
 }
