@@ -31,6 +31,10 @@ pub fn second_batch_chance(plan: Plan, rate: Rate) -> Fraction {
 }
 
 pub fn average_seeds(plan: Plan, rate: Rate) -> Fraction {
+  claim result.numerator.value() == promise.seeds_weight(plan, Odds.of(rate), 0)
+  claim result.denominator.value() == power(Odds.of(rate).whole(), plan.first)
+
+  proof promise.seeds_by_tails(plan, Odds.of(rate))
   Fraction { numerator, denominator } = second_batch_chance(plan, rate)
   seeds = denominator.mul_int(plan.first).add(numerator.mul_int(plan.second))
   Fraction { numerator: seeds, denominator }

@@ -1,7 +1,7 @@
 // What a recommended plan promises, in the spec's terms. Only claims use these definitions. They
 // follow the card's instructions for every count, and share no arithmetic with the code.
 import big { power }
-import ./odds { Odds }
+import ./odds { Odds, tail_of_all }
 import ./plan { Plan }
 import ./request { Party, Request, certain }
 
@@ -39,6 +39,13 @@ pub spec fn keeps_promise(plan: Plan, request: Request) -> Bool {
   protects_grower(plan, request)
     and protects_buyer(plan, request)
     and fills_whole_trays_on_bench(plan, request)
+}
+
+// Whether a good lot takes no more seeds on average with this plan than with the other.
+pub spec fn is_no_dearer(plan: Plan, other: Plan, request: Request) -> Bool {
+  odds = Odds.of(request.good)
+  seeds_weight(plan, odds, 0) * power(odds.germinated + odds.dormant, other.first)
+    <= seeds_weight(other, odds, 0) * power(odds.germinated + odds.dormant, plan.first)
 }
 
 // No single-stage test that keeps the promise is smaller than this one. If this is none, none does.
@@ -87,6 +94,16 @@ pub spec fn second_passing_weight(plan: Plan, odds: Odds, first_count: Size, fro
     + second_passing_weight(plan, odds, first_count, from + 1)
 }
 
+// The seeds that are sown in all, times the weight of the first count, for counts of `from` or
+// more.
+pub spec fn seeds_weight(plan: Plan, odds: Odds, from: Int) -> Int {
+  decreases plan.first + 1 - from
+
+  if from < 0 or from > plan.first { return 0 }
+  sown = if plan.after_first(from) == :sow_again { plan.first + plan.second } else { plan.first }
+  odds.exactly(plan.first, from) * sown + seeds_weight(plan, odds, from + 1)
+}
+
 // The lemmas below turn those sums into the tails that the code adds up.
 
 pub proof fn early_passes_are_a_tail(plan: Plan, odds: Odds, from: Int) {
@@ -113,4 +130,26 @@ pub proof fn late_passes_are_a_tail(plan: Plan, odds: Odds, first_count: Size, f
     == odds.at_least(plan.second, max(from, plan.total_to_pass - first_count))
 
   if from <= plan.second { late_passes_are_a_tail(plan, odds, first_count, from + 1) }
+}
+
+pub proof fn seeds_by_tails(plan: Plan, odds: Odds) {
+  spec undecided =
+    odds.at_least(plan.first, plan.fail_below) - odds.at_least(plan.first, plan.pass_from)
+  claim seeds_weight(plan, odds, 0)
+    == plan.first * power(odds.whole(), plan.first) + plan.second * undecided
+
+  tail_of_all(odds, plan.first, 0)
+  seeds_from_by_tails(plan, odds, 0)
+}
+
+proof fn seeds_from_by_tails(plan: Plan, odds: Odds, from: Int) {
+  require from >= 0
+  decreases plan.first + 1 - from
+
+  spec undecided = odds.at_least(plan.first, max(from, plan.fail_below))
+    - odds.at_least(plan.first, max(from, plan.pass_from))
+  claim seeds_weight(plan, odds, from)
+    == plan.first * odds.at_least(plan.first, from) + plan.second * undecided
+
+  if from <= plan.first { seeds_from_by_tails(plan, odds, from + 1) }
 }
