@@ -2,7 +2,7 @@
 import ./estimates { Estimator }
 import ./exact
 import ./plan { Plan }
-import ./promise { is_smallest_single_stage, keeps_promise }
+import ./promise { is_cheapest, is_smallest_single_stage, keeps_promise }
 import ./request { Request }
 import ./search
 
@@ -14,11 +14,15 @@ pub type Advice {
   // However the search changes, nothing reaches a card unless it passes the exact check.
   claim keeps_promise(@plan, @request)
   claim if @single_stage is some(single) { keeps_promise(single, @request) }
+  claim is_cheapest(@plan, @request)
   claim is_smallest_single_stage(@single_stage, @request)
 
 // Returns none if no plan that fits the bench meets both limits.
 pub fn advise(request: Request) -> Advice? {
   claim if succeeds and result is some(advice) { advice.request == request }
+  claim if succeeds and result is none {
+    every plan: Plan { not keeps_promise(plan, request) }
+  }
 
   var estimator = Estimator.new(request)
   single_stage = search.best_single_stage(edit estimator)

@@ -103,7 +103,16 @@ pub proof fn first_batch_is_always_sown(single: Plan, other: Plan, request: Requ
   bounds_put_in_order(single, other, request, single.first * one, other.first * one)
 }
 
-pub proof fn no_dearer_is_transitive(low: Plan, middle: Plan, high: Plan, request: Request) {
+pub proof fn no_dearer_is_transitive(low: Plan, middle: Plan, request: Request) {
+  require is_no_dearer(low, middle, request)
+  claim every high: Plan {
+    if is_no_dearer(middle, high, request) { is_no_dearer(low, high, request) }
+  } by {
+    three_in_order(low, middle, high, request)
+  }
+}
+
+proof fn three_in_order(low: Plan, middle: Plan, high: Plan, request: Request) {
   require is_no_dearer(low, middle, request), is_no_dearer(middle, high, request)
   claim is_no_dearer(low, high, request)
 

@@ -1,8 +1,10 @@
 // Quick answers about risks. Floating point finds the cuts and pass marks that matter, but rules
 // nothing out: each "no" comes from a proved lower bound, or else from exact arithmetic.
+import ./average_bounds { averages_at_least, averages_at_most }
 import ./binomial { Distribution, rounding }
 import ./bisect { last_where }
 import ./exact
+import ./odds { Odds }
 import ./plan { Plan }
 import ./promise { protects, protects_both, protects_buyer, protects_grower }
 import ./request { Party, Request }
@@ -38,11 +40,19 @@ pub fn Estimator.sowing(edit self, first: Size, second: Size) -> Sowing {
 // Returns what a batch of this many seeds from a good lot gives.
 pub fn Estimator.good_counts(edit self, seeds: Size) -> Frozen<Distribution> { @batch(seeds).good }
 
-// Returns two numbers that the average seeds for a good lot lie between.
-pub fn Estimator.average_bounds(edit self, first: Size, second: Size, cuts: Cuts) -> (F64, F64) {
-  average = F64(first) + weigh_undecided(@batch(first).good, cuts, _ => F64(second))
-  slack = 2.0 * rounding(first) * average
-  (average - slack, average + slack)
+// These two bound the seeds that a good lot takes on average, in fixed point.
+pub fn Estimator.least_average(edit self, plan: Plan) -> i128 {
+  claim @request == old @request
+  claim if succeeds { averages_at_least(plan, Odds.of(@request.good), result) }
+
+  average_bounds.least_average(plan, @batch(plan.first).bounds.good)
+}
+
+pub fn Estimator.most_average(edit self, plan: Plan) -> i128 {
+  claim @request == old @request
+  claim if succeeds { averages_at_most(plan, Odds.of(@request.good), result) }
+
+  average_bounds.most_average(plan, @batch(plan.first).bounds.good)
 }
 
 fn Estimator.batch(edit self, seeds: Size) -> Batch {

@@ -1,5 +1,12 @@
+import big { Integer }
+import ./fraction { Fraction }
 import ./helpers { Draw, usual_request }
+import ./lower_bounds
 import ./request { Rate }
+
+fn fixed_point(bound: i128) -> Fraction {
+  Fraction { numerator: Integer.from_i128(bound), denominator: Integer.from_int(lower_bounds.one) }
+}
 
 // The margin is four times the rounding that's expected here.
 fn expect_close_to_exact(plan: Plan, request: Request) {
@@ -12,8 +19,9 @@ fn expect_close_to_exact(plan: Plan, request: Request) {
     expect error <= truth * sowing.margin / 4.0 + 1e-25
   }
 
-  (least, most) = estimator.average_bounds(plan.first, plan.second, cuts)
-  expect least <= exact.average_seeds(plan, request.good).to_float() <= most
+  average = exact.average_seeds(plan, request.good)
+  expect fixed_point(estimator.least_average(plan)).compare(average) <= 0
+  expect fixed_point(estimator.most_average(plan)).compare(average) >= 0
 }
 
 test "an estimate is within its rounding of the exact risk" (draw: Draw, one: Rate, other: Rate) {

@@ -2,6 +2,7 @@
 import ./binomial { Distribution }
 import ./bisect { last_where }
 import ./estimates { Cuts }
+import ./plan { Plan }
 
 // The numbers from `low` through `high`.
 pub data Span { low: Size, high: Size } where low <= high
@@ -22,10 +23,24 @@ pub data Family { first: Size, second_trays: Span, fail_below: Span, pass_from: 
     pass_from.high <= first + 1
 
 // Whether the family has the plans with this second batch and these cuts.
-spec fn Family.has(self, second_trays: Int, fail_below: Int, pass_from: Int) -> Bool {
+pub spec fn Family.has(self, second_trays: Int, fail_below: Int, pass_from: Int) -> Bool {
   @second_trays.low <= second_trays <= @second_trays.high
     and @fail_below.low <= fail_below <= @fail_below.high
     and @pass_from.low <= pass_from <= @pass_from.high
+}
+
+pub spec fn Family.has_plan(self, plan: Plan, tray: Int) -> Bool {
+  tray > 0
+    and plan.first == @first
+    and plan.second % tray == 0
+    and @has(plan.second / tray, plan.fail_below, plan.pass_from)
+}
+
+// Returns a plan that uses the fewest seeds in the family. Its pass mark makes no difference to
+// that.
+pub fn Family.cheapest_plan(self, tray: Int) -> Plan {
+  Cuts { fail_below, pass_from } = @narrowest_cuts()
+  Plan { first: @first, second: @second_trays.low * tray, fail_below, pass_from, total_to_pass: 0 }
 }
 
 // These cuts call for a second batch least often, and so use the fewest seeds.

@@ -4,6 +4,8 @@ import io
 import system
 import ./advice { advise }
 import ./card { batch, card }
+import ./plan { Plan }
+import ./promise { keeps_promise }
 import ./request { Request }
 
 const exit_nothing_fits = 1
@@ -18,6 +20,8 @@ fn main() -> u8 {
 }
 
 fn report_nothing_fits(request: Request) -> u8 {
+  proved require every plan: Plan { not keeps_promise(plan, request) }
+
   bench = batch(request.bench_seeds(), request)
   reason =
     system.unquoted_line("no test of up to {bench} with one final pass mark meets both risk limits")

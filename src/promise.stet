@@ -48,13 +48,21 @@ pub spec fn is_no_dearer(plan: Plan, other: Plan, request: Request) -> Bool {
     <= seeds_weight(other, odds, 0) * power(odds.germinated + odds.dormant, plan.first)
 }
 
+// No plan that keeps the promise is cheaper than this one. If this is none, no plan keeps it.
+pub spec fn is_cheapest(found: Plan?, request: Request) -> Bool {
+  every other: Plan {
+    if keeps_promise(other, request) { found is some(plan) and is_no_dearer(plan, other, request) }
+  }
+}
+
 // No single-stage test that keeps the promise is smaller than this one. If this is none, none does.
 pub spec fn is_smallest_single_stage(found: Plan?, request: Request) -> Bool {
-  (if found is some(plan) { plan.second == 0 } else { true }) and every other: Plan {
-    if other.second == 0 and keeps_promise(other, request) {
-      found is some(plan) and plan.first <= other.first
+  (if found is some(plan) { plan.second == 0 and plan.first % request.tray == 0 } else { true })
+    and every other: Plan {
+      if other.second == 0 and keeps_promise(other, request) {
+        found is some(plan) and plan.first <= other.first
+      }
     }
-  }
 }
 
 pub spec fn all_weight(plan: Plan, odds: Odds) -> Int {

@@ -1,15 +1,22 @@
 // Finds the plan that uses the fewest seeds on average for a good lot, by branch and bound.
 //
 // Families of plans are taken in order of their cheapest member. If that meets the limits, it's the
-// family's best. Otherwise the family is ruled out, or split in two. The search ends when the
-// cheapest family that's left costs more than the best plan so far.
+// family's best. Otherwise the family is ruled out, or split in two. A family that costs more
+// than the best plan so far is dropped.
+//
+// The proof is that the search always *accounts for* each qualifying plan: either the best so far
+// is no dearer, or the plan is in a family that's waiting.
+import ./average_bounds { averages_at_most, bounds_put_in_order, first_batch_is_always_sown }
+import ./average_bounds { no_dearer_is_transitive, sowing_more_is_dearer }
 import ./bisect { last_where }
-import ./estimates { Cuts, Estimator }
+import ./estimates { Estimator }
 import ./exact
 import ./family { Family, Span }
+import ./odds { Odds }
+import ./perfect_lot { one_stage_is_enough }
 import ./plan { Plan }
-import ./promise { is_smallest_single_stage, keeps_promise }
-import ./request { Rate, Request }
+import ./promise { is_cheapest, is_no_dearer, is_smallest_single_stage, keeps_promise }
+import ./request { Request }
 
 // Returns the smallest single-stage test that meets both limits and fits the bench.
 pub fn best_single_stage(edit estimator: Estimator) -> Plan? {
@@ -75,13 +82,26 @@ fn may_suffice(edit estimator: Estimator, trays: Size) -> Bool {
 
 // Returns the best plan of one stage or two, given the best of one.
 pub fn best_plan(edit estimator: Estimator, single_stage: Plan?) -> Plan? {
+  proved require is_smallest_single_stage(single_stage, estimator.request)
+  claim if succeeds { is_cheapest(result, old estimator.request) }
+
   request = estimator.request
 
   // A perfect lot always takes the same path through a plan, so one batch of that many seeds does
   // as well. Searching would only turn up a tie for each way to divide that batch.
-  if request.good == 100 { return single_stage }
+  if request.good == 100 {
+    prove every other: Plan {
+      if keeps_promise(other, request) {
+        single_stage is some(plan) and is_no_dearer(plan, other, request)
+      }
+    } by {
+      one_stage_is_enough(single_stage, other, request)
+    }
 
-  var search = Search {}
+    return single_stage
+  }
+
+  var search = Search { request }
   if single_stage is some(plan) { search.offer(edit estimator, plan) }
   if single_stage is none and not may_suffice(edit estimator, request.bench) { return none }
 
@@ -92,12 +112,27 @@ pub fn best_plan(edit estimator: Estimator, single_stage: Plan?) -> Plan? {
     request.bench
   }
 
+  proof if single_stage is some(plan) { matches_all_that_start_as_large(plan, request) }
   for trays in 1..too_many_trays {
+    invariant estimator.request == request and search.request == request
+    invariant every other: Plan {
+      if keeps_promise(other, request)
+          and (other.second == 0 or not (trays <= other.first / request.tray < too_many_trays)) {
+        search.accounts_for(other)
+      }
+    }
+
     search.add(edit estimator, starting_with(edit estimator, trays))
   }
 
-  while search.waiting.pop(is_cheaper) is some(next) and next.least_average <= search.to_beat {
-    search.examine(edit estimator, next.family)
+  while not search.waiting.is_empty() {
+    invariant estimator.request == request and search.request == request
+    invariant every other: Plan {
+      if keeps_promise(other, request) { search.accounts_for(other) }
+    }
+
+    family = search.take_cheapest()
+    search.examine(edit estimator, family)
   }
 
   search.best
@@ -106,6 +141,18 @@ pub fn best_plan(edit estimator: Estimator, single_stage: Plan?) -> Plan? {
 // Returns all the two-stage plans worth trying with this first batch, which mustn't be a test by
 // itself.
 fn starting_with(edit estimator: Estimator, trays: Size) -> Family {
+  spec request = old estimator.request
+  claim estimator.request == request
+  claim if succeeds {
+    every other: Plan {
+      if keeps_promise(other, request)
+          and other.second > 0
+          and other.first / request.tray == trays {
+        result.has_plan(other, request.tray)
+      }
+    }
+  }
+
   first = trays * estimator.request.tray
   boldest = estimator.sowing(first, 0).boldest_cuts()
   Family {
@@ -116,26 +163,89 @@ fn starting_with(edit estimator: Estimator, trays: Size) -> Family {
   }
 }
 
-type Waiting { family: Family, least_average: F64 }
+type Waiting { family: Family, least_average: i128 }
 
 fn is_cheaper(one: Waiting, other: Waiting) -> Bool { one.least_average < other.least_average }
 
 type Search {
+  request: Request,
   waiting: Heap<Waiting> = Heap(),
   best: Plan? = none,
-  to_beat: F64 = F64.infinity(),  // a little over the best plan's average, so that ties are found
+  to_beat: i128 = 0,  // at least the best plan's average. Only more is dropped, so ties are found.
+}
+  claim if @best is some(plan) { averages_at_most(plan, Odds.of(@request.good), @to_beat) }
+
+spec fn Search.has_matched(self, other: Plan) -> Bool {
+  @best is some(plan) and is_no_dearer(plan, other, @request)
+}
+
+spec fn Search.accounts_for(self, other: Plan) -> Bool {
+  @has_matched(other) or any each in @waiting.items() { each.family.has_plan(other, @request.tray) }
+}
+
+// Whether this search accounts for all that an earlier one did, and for a family's qualifying
+// plans.
+spec fn Search.has_taken_in(self, earlier: Search, family: Family) -> Bool {
+  @request == earlier.request and every other: Plan {
+    is_new = family.has_plan(other, @request.tray) and keeps_promise(other, @request)
+    if earlier.accounts_for(other) or is_new { @accounts_for(other) }
+  }
 }
 
 fn Search.add(edit self, edit estimator: Estimator, family: Family) {
-  second = family.second_trays.low * estimator.request.tray
-  (least_average, _) = estimator.average_bounds(family.first, second, family.narrowest_cuts())
-  if least_average <= @to_beat { @waiting.push(Waiting { family, least_average }, is_cheaper) }
+  proved require estimator.request == @request
+  claim estimator.request == old estimator.request
+  claim if succeeds { @has_taken_in(old self, family) }
+
+  if @is_too_dear(edit estimator, family) { return }
+  least_average = estimator.least_average(family.cheapest_plan(@request.tray))
+  @waiting.push(Waiting { family, least_average }, is_cheaper)
+}
+
+fn Search.take_cheapest(edit self) -> Family {
+  claim @request == old @request
+  claim every other: Plan {
+    if (old self).accounts_for(other) {
+      @accounts_for(other) or result.has_plan(other, @request.tray)
+    }
+  }
+
+  next = @waiting.pop(is_cheaper) else panic("a family is waiting")
+  next.family
+}
+
+fn Search.is_too_dear(self, edit estimator: Estimator, family: Family) -> Bool {
+  proved require estimator.request == @request
+  claim estimator.request == old estimator.request
+  claim if succeeds and result {
+    every other: Plan {
+      if family.has_plan(other, @request.tray) { @has_matched(other) }
+    }
+  }
+
+  best = @best else return false
+  cheapest = family.cheapest_plan(@request.tray)
+  least_average = estimator.least_average(cheapest)
+  if least_average <= @to_beat { return false }
+
+  proof bounds_put_in_order(best, cheapest, @request, @to_beat, least_average)
+  proof matching_cheapest_matches_all(best, cheapest, family, @request)
+  true
 }
 
 fn Search.examine(edit self, edit estimator: Estimator, family: Family) {
+  proved require estimator.request == @request
+  claim estimator.request == old estimator.request
+  claim if succeeds { @has_taken_in(old self, family) }
+
+  if @is_too_dear(edit estimator, family) { return }
   if not family.is_sprawling() {
     if is_hopeless(edit estimator, family) { return }
-    if cheapest_member(edit estimator, family) is some(plan) { return @offer(edit estimator, plan) }
+    if cheapest_member(edit estimator, family) is some(plan) {
+      @offer(edit estimator, plan)
+      proof if @best is some(best) { matching_cheapest_matches_all(best, plan, family, @request) }
+      return
+    }
   }
 
   if family.split(estimator.good_counts(family.first)) is some((one, other)) {
@@ -145,14 +255,74 @@ fn Search.examine(edit self, edit estimator: Estimator, family: Family) {
 }
 
 fn Search.offer(edit self, edit estimator: Estimator, plan: Plan) {
-  if @best is some(best) and not is_better(plan, best, estimator.request.good) { return }
+  proved require estimator.request == @request
+  claim estimator.request == old estimator.request and @request == old @request
+  claim identical(@waiting, old @waiting)
+  claim if succeeds { @has_matched(plan) }
+  claim if succeeds {
+    every other: Plan {
+      if (old self).has_matched(other) or is_no_dearer(plan, other, @request) {
+        @has_matched(other)
+      }
+    }
+  }
 
+  if @best is some(best) and not is_better(plan, best, @request) {
+    proof no_dearer_is_transitive(best, plan, @request)
+    return
+  }
+
+  proof if @best is some(best) { no_dearer_is_transitive(plan, best, @request) }
+  @to_beat = estimator.most_average(plan)
   @best = plan
-  @to_beat = estimator.average_bounds(plan.first, plan.second, Cuts.of(plan)).1
+}
+
+proof fn matches_all_that_start_as_large(single: Plan, request: Request) {
+  require is_smallest_single_stage(single, request)
+  claim every other: Plan {
+    starts_as_large = other.first / request.tray >= single.first / request.tray
+    if keeps_promise(other, request) and (other.second == 0 or starts_as_large) {
+      is_no_dearer(single, other, request)
+    }
+  } by {
+    scaling_keeps_order(single.first / request.tray, other.first / request.tray, request.tray)
+    if single.first <= other.first { first_batch_is_always_sown(single, other, request) }
+  }
+}
+
+proof fn matching_cheapest_matches_all(
+  best: Plan,
+  cheapest: Plan,
+  family: Family,
+  request: Request,
+) {
+  require is_cheapest_in(cheapest, family, request.tray), is_no_dearer(best, cheapest, request)
+  claim every other: Plan {
+    if family.has_plan(other, request.tray) { is_no_dearer(best, other, request) }
+  } by {
+    mul_monotonic(family.second_trays.low, other.second / request.tray, request.tray)
+    sowing_more_is_dearer(cheapest, other, request)
+    no_dearer_is_transitive(best, cheapest, request)
+  }
+}
+
+spec fn is_cheapest_in(plan: Plan, family: Family, tray: Int) -> Bool {
+  plan.first == family.first
+    and plan.second == family.second_trays.low * tray
+    and plan.fail_below == family.fail_below.high
+    and plan.pass_from == family.pass_from.low
 }
 
 // Returns true only if none of the family's plans meets both limits.
 fn is_hopeless(edit estimator: Estimator, family: Family) -> Bool {
+  spec request = old estimator.request
+  claim estimator.request == request
+  claim if succeeds and result {
+    every other: Plan {
+      if family.has_plan(other, request.tray) { not keeps_promise(other, request) }
+    }
+  }
+
   largest = estimator.sowing(family.first, family.second_trays.high * estimator.request.tray)
   if not largest.may_suffice(family.widest_cuts()) { return true }
 
@@ -162,12 +332,23 @@ fn is_hopeless(edit estimator: Estimator, family: Family) -> Bool {
 
 // Returns the family's cheapest plan, if that meets both limits.
 fn cheapest_member(edit estimator: Estimator, family: Family) -> Plan? {
+  spec request = old estimator.request
+  claim estimator.request == request
+  claim if succeeds and result is some(plan) { is_cheapest_in(plan, family, request.tray) }
+  claim if succeeds and result is none {
+    every other: Plan {
+      if is_cheapest_in(other, family, request.tray) { not keeps_promise(other, request) }
+    }
+  }
+
   smallest = estimator.sowing(family.first, family.second_trays.low * estimator.request.tray)
   smallest.qualifying_plan(family.narrowest_cuts())
 }
 
-fn is_better(plan: Plan, other: Plan, good: Rate) -> Bool {
-  order = exact.average_seeds(plan, good).compare(exact.average_seeds(other, good))
+fn is_better(plan: Plan, other: Plan, request: Request) -> Bool {
+  claim if result { is_no_dearer(plan, other, request) } else { is_no_dearer(other, plan, request) }
+
+  order = exact.average_seeds(plan, request.good).compare(exact.average_seeds(other, request.good))
   order < 0 or (order == 0 and tie_rank(plan) < tie_rank(other))
 }
 
