@@ -51,6 +51,9 @@ pub fn Distribution.new(seeds: Int, rate: Rate) -> Distribution {
   Distribution { lowest, chances, lower_tails, upper_tails }
 }
 
+// Returns the count just past the last that's kept.
+pub fn Distribution.end(self) -> Int { @lowest + @chances.size }
+
 // Returns the chance that fewer than `count` seeds germinate.
 pub fn Distribution.below(self, count: Int) -> F64 { @lower_tails[@kept_below(count)] }
 
@@ -99,6 +102,7 @@ fn likely_reach(variance: F64) -> F64 { 20.0 + (400.0 + 120.0 * variance).sqrt()
 // Returns the sum of each prefix, from the empty one to the whole.
 fn running_sums(chances: [F64]) -> List<F64> {
   var sums: List<F64> = [0.0], sum = 0.0
+  sums.reserve(chances.size)
   for chance in chances {
     sum += chance
     sums.push(sum)

@@ -254,7 +254,11 @@ fn Sowing.plan(self, cuts: Cuts, total_to_pass: Size) -> Plan {
 
 // By the estimates, any higher pass mark on the total breaks the grower's limit.
 fn Sowing.highest_possible_mark(self, cuts: Cuts) -> Size {
-  last_where(0, @unreachable_mark(), mark => @risk(:grower, cuts, mark) <= @loose_limit(:grower))
+  // The estimates only tell apart the marks among a good lot's likely totals.
+  lowest = @first.good.lowest + @second.good.lowest
+  end = @first.good.end() + @second.good.end() - 1
+  mark = last_where(lowest, end, tried => @risk(:grower, cuts, tried) <= @loose_limit(:grower))
+  if mark == end { @unreachable_mark() } else { mark }
 }
 
 fn Sowing.unreachable_mark(self) -> Size { @first.seeds + @second.seeds + 1 }

@@ -82,6 +82,15 @@ pub fn LowerBounds.new(odds: Odds, seeds: Size) -> LowerBounds {
 // Returns the count just past the last that's kept.
 pub fn LowerBounds.end(self) -> Int { @lowest + @sums.size - 1 }
 
+// Bounds the chance of a count that's kept.
+pub fn LowerBounds.exactly(self, count: Int) -> Int {
+  require @lowest <= count < @end()
+  claim is_under(result, @odds.exactly(@seeds, count), power(@odds.whole(), @seeds))
+
+  at = count - @lowest
+  @sums[at + 1] - @sums[at]
+}
+
 // Bounds the chance that fewer than `count` seeds germinate.
 pub fn LowerBounds.below(self, count: Int) -> Int {
   spec all = power(@odds.whole(), @seeds)

@@ -147,7 +147,7 @@ fn least_risk(plan: Plan, party: Party, first: LowerBounds, second: LowerBounds)
     invariant is_under(late, one * late_risk(plan, odds, party, count, to), all)
 
     needed = plan.total_to_pass - count
-    chance = first.between(count, count + 1)
+    chance = first.exactly(count)
     then_wrong = if party == :grower { second.below(needed) } else { second.at_least(needed) }
     proof product_grows(
       chance * power(odds.whole(), plan.first),
