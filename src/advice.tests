@@ -1,4 +1,5 @@
 import ./helpers { usual_request }
+import ./log_factorials { LogFactorials }
 import ./request { Rate, Risk }
 
 test "the check refuses a plan that breaks any one condition" {
@@ -7,6 +8,11 @@ test "the check refuses a plan that breaks any one condition" {
   expect not qualifies(Plan.single_stage(125, 106), usual_request)
   expect not qualifies(Plan.single_stage(125, 107), Request { ..usual_request, bench: 4 })
   expect not qualifies(Plan.single_stage(125, 107), Request { ..usual_request, tray: 24 })
+}
+
+test "there's no advice from probabilities that don't sum to one" {
+  LogFactorials.through.answer_next([0.0])
+  expect advise(usual_request) fails :wrong_sum(25, _)
 }
 
 type Few = Int where 1 <= it <= 30
