@@ -28,11 +28,6 @@ pub fn least_average(plan: Plan, first: LowerBounds) -> i128 {
 
   undecided = first.between(plan.fail_below, plan.pass_from)
   proof seeds_by_tails(plan, first.odds)
-  proof mul_monotonic(
-    undecided * power(first.odds.whole(), plan.first),
-    one * undecided_weight(plan, first.odds),
-    plan.second,
-  )
   i128(plan.first) * one + i128(plan.second) * undecided
 }
 
@@ -42,11 +37,6 @@ pub fn most_average(plan: Plan, first: LowerBounds) -> i128 {
 
   undecided = one - first.below(plan.fail_below) - first.at_least(plan.pass_from)
   proof seeds_by_tails(plan, first.odds)
-  proof mul_monotonic(
-    one * undecided_weight(plan, first.odds),
-    undecided * power(first.odds.whole(), plan.first),
-    plan.second,
-  )
   i128(plan.first) * one + i128(plan.second) * undecided
 }
 
@@ -73,7 +63,6 @@ pub proof fn sowing_more_is_dearer(plan: Plan, other: Plan, request: Request) {
 
   odds = Odds.of(request.good)
   seeds_by_tails(plan, odds)
-  seeds_by_tails(other, odds)
   tails_shrink(odds, plan.first, other.fail_below, plan.fail_below)
   tails_shrink(odds, plan.first, plan.fail_below, plan.pass_from)
   tails_shrink(odds, plan.first, plan.pass_from, other.pass_from)
@@ -97,42 +86,6 @@ pub proof fn first_batch_is_always_sown(single: Plan, other: Plan, request: Requ
 
   odds = Odds.of(request.good)
   seeds_by_tails(single, odds)
-  seeds_by_tails(other, odds)
   tails_shrink(odds, other.first, other.fail_below, other.pass_from)
-  mul_nonnegative(other.second, undecided_weight(other, odds))
   bounds_put_in_order(single, other, request, single.first * one, other.first * one)
-}
-
-pub proof fn no_dearer_is_transitive(low: Plan, middle: Plan, request: Request) {
-  require is_no_dearer(low, middle, request)
-  claim every high: Plan {
-    if is_no_dearer(middle, high, request) { is_no_dearer(low, high, request) }
-  } by {
-    three_in_order(low, middle, high, request)
-  }
-}
-
-proof fn three_in_order(low: Plan, middle: Plan, high: Plan, request: Request) {
-  require is_no_dearer(low, middle, request), is_no_dearer(middle, high, request)
-  claim is_no_dearer(low, high, request)
-
-  odds = Odds.of(request.good)
-  fractions_are_ordered(
-    seeds_weight(low, odds, 0),
-    power(odds.whole(), low.first),
-    seeds_weight(middle, odds, 0),
-    power(odds.whole(), middle.first),
-    seeds_weight(high, odds, 0),
-    power(odds.whole(), high.first),
-  )
-}
-
-// If a/b <= c/d and c/d <= e/f, then a/b <= e/f.
-proof fn fractions_are_ordered(a: Int, b: Int, c: Int, d: Int, e: Int, f: Int) {
-  require b > 0, d > 0, f > 0, a * d <= c * b, c * f <= e * d
-  claim a * f <= e * b
-
-  mul_monotonic(a * d, c * b, f)
-  mul_monotonic(c * f, e * d, b)
-  scaling_keeps_order(a * f, e * b, d)
 }

@@ -50,6 +50,8 @@ pub fn LowerBounds.new(odds: Odds, seeds: Size) -> LowerBounds {
   spec at_peak = odds.exactly(seeds, peak)
   spec all = power(odds.whole(), seeds)
   proof reversing_mirrors(odds, seeds, peak)
+
+  // The chances sum to one, so the peak's is at least `top` out of `total`.
   prove top * all <= total * at_peak
   prove every at in 0..heights.size {
     0 <= heights[at] and heights[at] * at_peak <= top * odds.exactly(seeds, lowest + at)
@@ -60,8 +62,6 @@ pub fn LowerBounds.new(odds: Odds, seeds: Size) -> LowerBounds {
   var sums: List<Int> = [0]
   sums.reserve(heights.size)
   for at, height in heights {
-    invariant sums.size == at + 1 and sums[0] == 0 and are_sums_of_bounds(sums, odds, seeds, lowest)
-
     bound = Int(i128(height) * one / total)
     proof weights_are_not_negative(odds, seeds, lowest + at)
     proof scaled_height_is_under(
@@ -97,7 +97,6 @@ pub fn LowerBounds.below(self, count: Int) -> Int {
   claim is_under(result, all - @odds.at_least(@seeds, count), all)
 
   proof tail_is_a_chance(@odds, @seeds, @lowest)
-  proof tail_is_a_chance(@odds, @seeds, count)
   proof run_is_under(self, min(@lowest, count), count)
   @sums[@kept_below(count)]
 }
@@ -147,16 +146,15 @@ fn descend(odds: Odds, seeds: Size, peak: Size, top: Int) -> Slope {
   var heights = List<Int>(), count = peak, height = top, total = 0
   proof weights_are_not_negative(odds, seeds, peak)
   while height > 0 and count < seeds {
-    // Each step rounds down by less than 1, and shrinks what the earlier steps lost.
     invariant peak <= count <= seeds and heights.size == count - peak
-    invariant is_past_peak(odds, seeds, count) and height >= 0 and total >= 0
-    invariant height * at_peak <= top * odds.exactly(seeds, count)
-    invariant top * odds.exactly(seeds, count) <= (height + heights.size) * at_peak
+
+    // Each step rounds down by less than 1, and shrinks what the earlier steps lost. So a height is
+    // never too high, and is too low by at most the number of steps.
+    invariant height * at_peak
+      <= top * odds.exactly(seeds, count)
+      <= (height + heights.size) * at_peak
     invariant top * (odds.at_least(seeds, peak + 1) - odds.at_least(seeds, count + 1))
       <= total * at_peak
-    invariant every at in 0..heights.size {
-      0 <= heights[at] and heights[at] * at_peak <= top * odds.exactly(seeds, peak + 1 + at)
-    }
 
     (rise, fall) = ((seeds - count) * odds.germinated, (count + 1) * odds.dormant)
     next = Int(i128(height) * rise / fall)
@@ -176,11 +174,6 @@ fn descend(odds: Odds, seeds: Size, peak: Size, top: Int) -> Slope {
   }
 
   proof far_tail_is_small(odds, seeds, count)
-  proof mul_monotonic(
-    odds.at_least(seeds, count + 1),
-    (seeds - count) * odds.exactly(seeds, count),
-    top,
-  )
   proof mul_monotonic(
     top * odds.exactly(seeds, count),
     (height + heights.size) * at_peak,
@@ -207,12 +200,8 @@ proof fn step_keeps_bounds(
 
   mul_monotonic(next * fall, height * rise, scale)
   mul_monotonic(height * scale, truth, rise)
-  scaling_keeps_order(next * scale, next_truth, fall)
 
   mul_monotonic(truth, (height + lost) * scale, rise)
-  mul_monotonic(rise, fall, lost)
-  mul_monotonic((height + lost) * rise, (next + lost + 1) * fall, scale)
-  scaling_keeps_order(next_truth, (next + lost + 1) * scale, fall)
 }
 
 proof fn far_tail_is_small(odds: Odds, seeds: Int, count: Int) {
@@ -221,14 +210,9 @@ proof fn far_tail_is_small(odds: Odds, seeds: Int, count: Int) {
   claim odds.at_least(seeds, count + 1) <= (seeds - count) * odds.exactly(seeds, count)
 
   if count < seeds {
-    (here, next) = (odds.exactly(seeds, count), odds.exactly(seeds, count + 1))
-    (rise, fall) = ((seeds - count) * odds.germinated, (count + 1) * odds.dormant)
     far_tail_is_small(odds, seeds, count + 1)
     neighbors_ratio(odds, seeds, count)
     weights_are_not_negative(odds, seeds, count)
-    mul_monotonic(rise, fall, here)
-    scaling_keeps_order(next, here, fall)
-    mul_monotonic(next, here, seeds - count)
   }
 }
 
@@ -245,10 +229,7 @@ proof fn scaled_height_is_under(
   require height * at_peak <= top * weight, top * all <= total * at_peak
   claim is_under(bound, weight, all)
 
-  mul_monotonic(top * all, total * at_peak, bound)
-  prove at_peak > 0
   mul_monotonic(bound * total, height * one, at_peak)
-  scaling_keeps_order(bound * all, one * weight, top)
 }
 
 proof fn run_is_under(bounds: LowerBounds, from: Int, to: Int) {

@@ -227,8 +227,6 @@ proof fn cheapest_risks_cant_both_be_higher(
   mul_monotonic(cost(prices, lenient), cost(prices, other), lenient_share)
   mul_monotonic(cost(prices, strict), cost(prices, other), strict_share)
   if other.grower * certain <= limits.grower and other.buyer * certain <= limits.buyer {
-    mul_monotonic(other.grower * certain, limits.grower, shares)
-    mul_monotonic(other.buyer * certain, limits.buyer, shares)
     scaling_keeps_order(shares * other.grower, grower, prices.grower)
     scaling_keeps_order(shares * other.buyer, buyer, prices.buyer)
   }

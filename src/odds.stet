@@ -148,6 +148,5 @@ pub proof fn tail_is_a_chance(odds: Odds, seeds: Int, count: Int) {
   claim 0 <= odds.at_least(seeds, count) <= power(odds.whole(), seeds)
 
   tails_shrink(odds, seeds, count, max(count, seeds + 1))
-  tails_shrink(odds, seeds, min(count, 0), count)
   tail_of_all(odds, seeds, min(count, 0))
 }

@@ -29,9 +29,7 @@ pub proof fn one_stage_is_enough(smallest: Plan?, other: Plan, request: Request)
   limits_by_walk(single, request, all_seeds)
   one_path_decides(start(other), good, all_seeds)
   one_path_decides(start(single), good, all_seeds)
-  prove passes_if_perfect(start(other), seeds)
   passing_only_perfect_is_strictest(start(single), start(other), poor, all_seeds)
-  sum_of_whole_trays(other.first, other.second, request.tray)
   prove keeps_promise(single, request)
 
   if smallest is some(plan) {
@@ -79,11 +77,4 @@ proof fn passing_only_perfect_is_strictest(single: Rest, other: Rest, odds: Odds
     passing_only_perfect_is_strictest(single.after(1), other.after(1), odds, seeds - 1)
     passing_only_perfect_is_strictest(single.after(0), other.after(0), odds, seeds - 1)
   }
-}
-
-proof fn sum_of_whole_trays(first: Int, second: Int, tray: Int) {
-  require first >= 0, second >= 0, tray > 0, first % tray == 0, second % tray == 0
-  claim (first + second) % tray == 0 and (first + second) / tray == first / tray + second / tray
-
-  quotient_bound(first + second, tray, first / tray + second / tray)
 }

@@ -218,11 +218,7 @@ proof fn late_risks_by_totals(plan: Plan, odds: Odds, from: Int, to: Int) {
   claim late_risk(plan, odds, :grower, from, to)
     == undecided * power(odds.whole(), plan.second) - passing
 
-  if from < to {
-    prove odds.at_least(plan.first, from)
-      == odds.exactly(plan.first, from) + odds.at_least(plan.first, from + 1)
-    late_risks_by_totals(plan, odds, from + 1, to)
-  }
+  if from < to { late_risks_by_totals(plan, odds, from + 1, to) }
 }
 
 proof fn some_counts_risk_less(
@@ -241,7 +237,6 @@ proof fn some_counts_risk_less(
   if low < high {
     weights_are_not_negative(odds, plan.first, low)
     tail_is_a_chance(odds, plan.second, plan.total_to_pass - low)
-    mul_nonnegative(odds.exactly(plan.first, low), wrong_after(plan, odds, party, low))
     some_counts_risk_less(plan, odds, party, low + 1, max(from, low + 1), max(to, low + 1), high)
   }
 }
@@ -262,11 +257,6 @@ proof fn over_the_limit(
 
   if bound >= times * just_over(request, party) {
     mul_monotonic(times * just_over(request, party), bound, all)
-    scaling_keeps_order(
-      request.limit(party).units * one,
-      just_over(request, party) * certain,
-      times * all,
-    )
   }
 }
 
@@ -285,7 +275,6 @@ proof fn mix_is_over(mix: Mix, lenient: Int, strict: Int, request: Request, part
 
   lenient_weight = risk_weight(mix.lenient, odds, party)
   strict_weight = risk_weight(mix.strict, odds, party)
-  mul_monotonic(lenient * all, one * lenient_weight, mix.lenient_share)
   mul_monotonic(strict * all, one * strict_weight, mix.strict_share)
   weight = mix.lenient_share * lenient_weight + mix.strict_share * strict_weight
   over_the_limit(bound, weight, all, shares, request, party)

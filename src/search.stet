@@ -7,7 +7,7 @@
 // The proof is that the search always *accounts for* each qualifying plan: either the best so far
 // is no dearer, or the plan is in a family that's waiting.
 import ./average_bounds { averages_at_most, bounds_put_in_order, first_batch_is_always_sown }
-import ./average_bounds { no_dearer_is_transitive, sowing_more_is_dearer }
+import ./average_bounds { sowing_more_is_dearer }
 import ./bisect { last_where }
 import ./estimates { Estimator }
 import ./exact
@@ -27,7 +27,6 @@ pub fn best_single_stage(edit estimator: Estimator) -> Plan? {
 
   // One more tray can spoil a test, since counts are whole numbers. So each size has to be tried.
   for trays in (try fewest_conceivable_trays(edit estimator))..request.bench + 1 {
-    invariant estimator.request == request
     invariant every other: Plan {
       if other.second == 0 and keeps_promise(other, request) { other.first / request.tray >= trays }
     }
@@ -114,7 +113,6 @@ pub fn best_plan(edit estimator: Estimator, single_stage: Plan?) -> Plan? {
 
   proof if single_stage is some(plan) { matches_all_that_start_as_large(plan, request) }
   for trays in 1..too_many_trays {
-    invariant estimator.request == request and search.request == request
     invariant every other: Plan {
       if keeps_promise(other, request)
           and (other.second == 0 or not (trays <= other.first / request.tray < too_many_trays)) {
@@ -126,7 +124,6 @@ pub fn best_plan(edit estimator: Estimator, single_stage: Plan?) -> Plan? {
   }
 
   while not search.waiting.is_empty() {
-    invariant estimator.request == request and search.request == request
     invariant every other: Plan {
       if keeps_promise(other, request) { search.accounts_for(other) }
     }
@@ -267,12 +264,8 @@ fn Search.offer(edit self, edit estimator: Estimator, plan: Plan) {
     }
   }
 
-  if @best is some(best) and not is_better(plan, best, @request) {
-    proof no_dearer_is_transitive(best, plan, @request)
-    return
-  }
+  if @best is some(best) and not is_better(plan, best, @request) { return }
 
-  proof if @best is some(best) { no_dearer_is_transitive(plan, best, @request) }
   @to_beat = estimator.most_average(plan)
   @best = plan
 }
@@ -285,7 +278,6 @@ proof fn matches_all_that_start_as_large(single: Plan, request: Request) {
       is_no_dearer(single, other, request)
     }
   } by {
-    scaling_keeps_order(single.first / request.tray, other.first / request.tray, request.tray)
     if single.first <= other.first { first_batch_is_always_sown(single, other, request) }
   }
 }
@@ -300,9 +292,7 @@ proof fn matching_cheapest_matches_all(
   claim every other: Plan {
     if family.has_plan(other, request.tray) { is_no_dearer(best, other, request) }
   } by {
-    mul_monotonic(family.second_trays.low, other.second / request.tray, request.tray)
     sowing_more_is_dearer(cheapest, other, request)
-    no_dearer_is_transitive(best, cheapest, request)
   }
 }
 

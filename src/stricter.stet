@@ -69,14 +69,6 @@ proof fn risk_by_walk(plan: Plan, odds: Odds, party: Party, limit: Int, seeds: I
     == (risk_weight(plan, odds, party) * certain <= limit * all_weight(plan, odds))
 
   spare = seeds - plan.first - plan.second
-  scale = power(odds.whole(), spare)
   walk_is_the_plan(plan, odds, seeds)
   big.exponents_add(odds.whole(), plan.first + plan.second, spare)
-  prove all == all_weight(plan, odds) * scale
-  prove risk == risk_weight(plan, odds, party) * scale
-  scaling_keeps_order(
-    risk_weight(plan, odds, party) * certain,
-    limit * all_weight(plan, odds),
-    scale,
-  )
 }
