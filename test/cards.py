@@ -63,17 +63,26 @@ def check_savings(card, plan, request):
     check_figures(r"saves (\S+) seeds on average \((\S+)%", card, saved, 100 * saved / seeds)
 
 
+def run_program(request, **options):
+    arguments = [part for pair in zip(OPTIONS, request.split()) for part in pair]
+    return subprocess.run([os.environ["PROGRAM"], *arguments], capture_output=True, text=True, **options)
+
+
+def read_card(run):
+    """Returns the card that a run printed, without the commas in its numbers."""
+    return re.sub(r"(?<=\d),(?=\d{3})", "", run.stdout)
+
+
 def check(request, best):
     """Expects a card that averages `best` seeds for a good lot, or no card if that's None."""
     good, poor, limits, tray, bench = parse(request)
-    arguments = [part for pair in zip(OPTIONS, request.split()) for part in pair]
-    run = subprocess.run([os.environ["PROGRAM"], *arguments], capture_output=True, text=True)
+    run = run_program(request)
     if best is None:
         assert (run.returncode, run.stdout) == (1, "") and "nothing fits" in run.stderr, run
         return
 
     assert run.returncode == 0, run
-    card = re.sub(r"(?<=\d),(?=\d{3})", "", run.stdout)
+    card = read_card(run)
     plan = read_plan(card)
     assert plan[0] % tray == plan[1] % tray == 0 and plan[0] + plan[1] <= tray * bench, run
     assert average(plan, good) == best, (run, float(best))
