@@ -1,11 +1,15 @@
 #!/usr/bin/env python3
 """Expects a quick answer wherever the test that's asked for is small."""
+import random
 import resource
 
 from cards import read_card, read_plan, run_program
 
 # Over ten times what these requests take. It's time on the processor, so a busy machine can pass.
 MAX_SECONDS = 3
+
+RATES = "0 0.0001 0.01 0.1 1 10 50 90 99 99.9 99.99 99.999 99.9999 100".split()
+LIMITS = "0.0001 0.001 0.1 1 5 10 50 90 99.9 99.9999".split()
 
 
 def limit_time():
@@ -21,6 +25,18 @@ def quick_plan(request):
     assert run.returncode == 0, run
     return read_plan(read_card(run))
 
+
+def draw_rates(draws):
+    """Returns a good rate and a poor one. Half of the time, they're neighbors in RATES."""
+    good = draws.randrange(1, len(RATES))
+    return RATES[good], RATES[draws.choice([good - 1, draws.randrange(good)])]
+
+
+draws = random.Random(1)
+
+# On a bench of a thousand seeds, any rates and limits are quick.
+for _ in range(300):
+    quick_plan(" ".join([*draw_rates(draws), *draws.choices(LIMITS, k=2), "1 1000"]))
 
 # A test that tossed a coin could meet these limits with far fewer seeds than any plan.
 assert quick_plan("99.99 99.9 75 10 1 3000") == (1119, 1183, 1119, 1120, 2302)
