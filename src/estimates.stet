@@ -183,64 +183,91 @@ pub fn Sowing.may_suffice(self, cuts: Cuts) -> Bool {
     or not @bounds.mix_breaks_limits(@plan(cuts, mark), @plan(cuts, mark + 1))
 }
 
-// Returns false only if no plan with these batches, and cuts between the two, meets both limits.
-// Unlike `may_suffice` it allows no coin, so it rules out the plans that only a coin would save.
-pub fn Sowing.may_have_plan(self, lenient: Cuts, strict: Cuts) -> Bool {
-  claim result or @has_no_plan(lenient, strict)
+// Returns false only if no plan meets both limits with a second batch from this one's size to the
+// other's, and cuts between the two. Unlike `may_suffice` it allows no coin, so it rules out the
+// plans that only a coin would save.
+//
+// The grower's risk is judged at this end, and the buyer's at the other. So if this end is the
+// smaller, every size is allowed as many dormant seeds, and otherwise it has the same pass mark.
+pub fn Sowing.may_have_plan(self, other_end: Sowing, lenient: Cuts, strict: Cuts) -> Bool {
+  proved require @differs_only_in_second(other_end)
+  claim result or @has_no_plan(other_end, lenient, strict)
 
   mark = @highest_possible_mark(lenient)
-  if not @bounds.breaks_limit(@plan(strict, mark), :buyer) { return true }
+  other_mark = @mark_for(other_end.second.seeds, mark)
+  if other_mark > other_end.unreachable_mark() { return true }
+  if not other_end.bounds.breaks_limit(other_end.plan(strict, other_mark), :buyer) { return true }
   if mark < @unreachable_mark() and not @bounds.breaks_limit(@plan(lenient, mark + 1), :grower) {
     return true
   }
 
-  proof no_mark_is_left(self, lenient, strict, mark)
+  proof no_mark_is_left(self, other_end, lenient, strict, mark)
   false
+}
+
+// Carries a mark over to a second batch of another size, so that it's no easier to reach.
+fn Sowing.mark_for(self, second: Size, mark: Size) -> Int { mark + max(second - @second.seeds, 0) }
+
+spec fn Sowing.differs_only_in_second(self, other: Sowing) -> Bool {
+  other.bounds.request == @bounds.request and other.first.seeds == @first.seeds
 }
 
 // Returns the plan with these cuts that meets both limits, if any pass mark gives one. It has the
 // highest such mark. The cuts can't be bolder than `boldest_cuts`.
 pub fn Sowing.qualifying_plan(self, cuts: Cuts) -> Plan? {
-  claim if result is none { @has_no_plan(cuts, cuts) }
+  claim if result is none { @has_no_plan(self, cuts, cuts) }
   claim if result is some(plan) { @bounds.can_judge(plan) and Cuts.of(plan) == cuts }
 
   // A close call on one limit isn't worth settling if the other is surely broken.
-  if not @may_have_plan(cuts, cuts) { return none }
+  if not @may_have_plan(self, cuts, cuts) { return none }
 
   mark = last_where(0, @unreachable_mark(), tried => @meets_limit(@plan(cuts, tried), :grower))
   plan = @plan(cuts, mark)
   if @meets_limit(plan, :buyer) { return plan }
 
-  proof no_mark_is_left(self, cuts, cuts, mark)
+  proof no_mark_is_left(self, self, cuts, cuts, mark)
   none
 }
 
-pub spec fn Sowing.has_no_plan(self, lenient: Cuts, strict: Cuts) -> Bool {
+pub spec fn Sowing.has_no_plan(self, other_end: Sowing, lenient: Cuts, strict: Cuts) -> Bool {
   every other: Plan {
-    if @bounds.can_judge(other) and cuts_between(other, lenient, strict) {
+    if @batches_between(other_end, other) and cuts_between(other, lenient, strict) {
       not protects_both(other, @bounds.request)
     }
   }
 }
 
-// This mark is too low for the buyer even with the strict cuts, and the next is too high for the
-// grower even with the lenient ones.
-proof fn no_mark_is_left(sowing: Sowing, lenient: Cuts, strict: Cuts, mark: Size) {
-  spec request = sowing.bounds.request
+spec fn Sowing.batches_between(self, other_end: Sowing, plan: Plan) -> Bool {
+  (one, other) = (@second.seeds, other_end.second.seeds)
+  plan.first == @first.seeds and min(one, other) <= plan.second <= max(one, other)
+}
 
-  require not protects_buyer(sowing.plan(strict, mark), request)
+// This mark is too low for the buyer even with the strict cuts, and the next is too high for the
+// grower even with the lenient ones. Each is judged at the end that suits that party best.
+proof fn no_mark_is_left(
+  sowing: Sowing,
+  other_end: Sowing,
+  lenient: Cuts,
+  strict: Cuts,
+  mark: Size,
+) {
+  spec request = sowing.bounds.request
+  spec too_low = other_end.plan(strict, sowing.mark_for(other_end.second.seeds, mark))
+
+  require sowing.differs_only_in_second(other_end)
+  require not protects_buyer(too_low, request)
   require mark == sowing.unreachable_mark()
     or not protects_grower(sowing.plan(lenient, mark + 1), request)
 
-  claim sowing.has_no_plan(lenient, strict)
+  claim sowing.has_no_plan(other_end, lenient, strict)
 
   prove every other: Plan {
-    if sowing.bounds.can_judge(other) and cuts_between(other, lenient, strict) {
+    if sowing.batches_between(other_end, other) and cuts_between(other, lenient, strict) {
       not protects_both(other, request)
     }
   } by {
-    if other.total_to_pass <= mark {
-      stricter_shifts_the_risk(sowing.plan(strict, mark), other, request)
+    if other.total_to_pass <= sowing.mark_for(other.second, mark) {
+      stricter_shifts_the_risk(too_low, other, request)
     } else {
       stricter_shifts_the_risk(other, sowing.plan(lenient, mark + 1), request)
     }

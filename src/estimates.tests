@@ -58,6 +58,22 @@ test "a cut that's exactly at a limit is allowed" {
   expect under.sowing(2, 0).boldest_cuts() == Cuts { fail_below: 1, pass_from: 3 }
 }
 
+test "a whole span of second batches is ruled out, if only a coin would save them" {
+  // A poor lot is too often perfect until there are 2,302 seeds.
+  var high = Estimator.new(Request { ..usual_request, good: 99.99, poor: 99.9, grower_risk: 75 })
+  perfect = Cuts { fail_below: 1000, pass_from: 1001 }
+  expect high.sowing(1000, 1301).may_suffice(perfect)
+  expect not high.sowing(1000, 700).may_have_plan(high.sowing(1000, 1301), perfect, perfect)
+  expect high.sowing(1000, 700).may_have_plan(high.sowing(1000, 1302), perfect, perfect)
+
+  // A good lot too often has no seed come up until there are 2,995.
+  var low = Estimator.new(Request { ..usual_request, good: 0.1, poor: 0, buyer_risk: 75 })
+  barren = Cuts { fail_below: 0, pass_from: 1 }
+  expect low.sowing(1000, 1994).may_suffice(barren)
+  expect not low.sowing(1000, 1994).may_have_plan(low.sowing(1000, 1000), barren, barren)
+  expect low.sowing(1000, 1995).may_have_plan(low.sowing(1000, 1000), barren, barren)
+}
+
 test "a risk that's over its limit by less than rounding can show is refused" {
   // Failing when the one first seed doesn't come up takes all of the grower's 10%. Failing when no
   // more come up adds 9e-31.

@@ -61,8 +61,6 @@ pub fn Family.strictest_cuts(self) -> Cuts {
   Cuts { fail_below: @fail_below.high, pass_from: @pass_from.high }
 }
 
-pub fn Family.has_one_second_batch(self) -> Bool { @second_trays.is_single() }
-
 // A sprawling family is split before it's looked at, so that a huge bench doesn't bring huge
 // batches into the search.
 pub fn Family.is_sprawling(self) -> Bool { @second_trays.high > 2 * @second_trays.low }

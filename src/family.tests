@@ -1,7 +1,7 @@
 // Splits a family for as long as it can be, and counts the choices that it ends with.
 fn count_choices(family: Family, good: Distribution, edit seen: Map<(Int, Int, Int), Int>) {
   (one, other) = family.split(good) else {
-    expect family.has_one_second_batch() and family.narrowest_cuts() == family.widest_cuts()
+    expect family.second_trays.is_single() and family.narrowest_cuts() == family.widest_cuts()
     seen.increment((family.second_trays.low, family.fail_below.low, family.pass_from.low))
     return
   }

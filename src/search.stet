@@ -316,8 +316,16 @@ fn is_hopeless(edit estimator: Estimator, family: Family) -> Bool {
   largest = estimator.sowing(family.first, family.second_trays.high * estimator.request.tray)
   if not largest.may_suffice(family.widest_cuts()) { return true }
 
-  family.has_one_second_batch()
-    and not largest.may_have_plan(family.most_lenient_cuts(), family.strictest_cuts())
+  // That bound allows a coin, so it's loose at rates near 0% or 100%, where one count is very
+  // likely. But near 100% a larger second batch seldom has more dormant seeds, and near 0% it
+  // seldom has more that germinate, so one mark on those can speak for the whole span.
+  smallest = estimator.sowing(family.first, family.second_trays.low * estimator.request.tray)
+  (lenient, strict) = (family.most_lenient_cuts(), family.strictest_cuts())
+  if estimator.request.good > 50 {
+    not smallest.may_have_plan(largest, lenient, strict)
+  } else {
+    not largest.may_have_plan(smallest, lenient, strict)
+  }
 }
 
 // Returns the family's cheapest plan, if that meets both limits.

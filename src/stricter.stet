@@ -8,11 +8,11 @@ import ./request { Party, Request, certain }
 import ./walk { Rest, start, walk_is_the_plan }
 
 // Whether one plan passes a lot only when the other does. Either it fails every first count that
-// the other doesn't pass at once, or the two have the same batches and none of its marks is lower.
+// the other doesn't pass at once, or none of its marks is lower, even after taking off any extra
+// seeds in its second batch.
 pub spec fn is_stricter(strict: Rest, lenient: Rest) -> Bool {
-  has_higher_marks = strict.second == lenient.second
-    and strict.pass_from >= lenient.pass_from
-    and strict.total_to_pass >= lenient.total_to_pass
+  has_higher_marks = strict.pass_from >= lenient.pass_from
+    and strict.total_to_pass >= lenient.total_to_pass + max(strict.second - lenient.second, 0)
 
   strict.first == lenient.first
     and strict.fail_below >= lenient.fail_below
