@@ -41,3 +41,6 @@ for _ in range(300):
 # A test that tossed a coin could meet these limits with far fewer seeds than any plan.
 assert quick_plan("99.99 99.9 75 10 1 3000") == (1119, 1183, 1119, 1120, 2302)
 assert quick_plan("1 0.1 0.001 99.9 1 1000") is None
+
+# Passing a lot when its first two seeds come up takes exactly the buyer's 1%.
+assert quick_plan("99.999 10 0.001 1 1 100000") == (3, 1, 2, 3, 3)
