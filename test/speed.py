@@ -2,8 +2,10 @@
 """Expects a quick answer wherever the test that's asked for is small."""
 import random
 import resource
+from fractions import Fraction
 
-from cards import read_card, read_plan, run_program
+from cards import parse, read_card, read_plan, run_program
+from exact import average, risks, try_every_plan
 
 # Over ten times what these requests take. It's time on the processor, so a busy machine can pass.
 MAX_SECONDS = 3
@@ -32,11 +34,31 @@ def draw_rates(draws):
     return RATES[good], RATES[draws.choice([good - 1, draws.randrange(good)])]
 
 
+def draw_limits(draws, rates):
+    """Half of the time, a limit is exactly the risk of a cut on a few seeds, if that can be typed."""
+    good, poor = (Fraction(rate) / 100 for rate in rates)
+    seeds = draws.randint(1, 3)
+    cut = draws.randint(1, seeds)
+    for risk in risks((seeds, 0, cut, cut, cut), good, poor):
+        units = risk * 10**6
+        can_be_typed = 0 < risk < 1 and units.denominator == 1
+        yield f"{int(units)}e-4" if can_be_typed and draws.random() < 0.5 else draws.choice(LIMITS)
+
+
 draws = random.Random(1)
 
 # On a bench of a thousand seeds, any rates and limits are quick.
 for _ in range(300):
     quick_plan(" ".join([*draw_rates(draws), *draws.choices(LIMITS, k=2), "1 1000"]))
+
+# If a plan fits in a few seeds, a bench with no end is quick too, and its plan is no dearer.
+for _ in range(600):
+    rates = draw_rates(draws)
+    request = " ".join([*rates, *draw_limits(draws, rates), "1"])
+    small = parse(f"{request} 6")
+    best = try_every_plan(*small)
+    if best is not None:
+        assert average(quick_plan(f"{request} {10**12}"), small[0]) <= best, request
 
 # A test that tossed a coin could meet these limits with far fewer seeds than any plan.
 assert quick_plan("99.99 99.9 75 10 1 3000") == (1119, 1183, 1119, 1120, 2302)
