@@ -6,10 +6,10 @@ import ./bisect { last_where }
 import ./exact
 import ./odds { Odds }
 import ./plan { Plan }
-import ./promise { protects, protects_both, protects_buyer, protects_grower }
+import ./promise { is_at_limit, protects, protects_both, protects_buyer, protects_grower }
 import ./request { Party, Request }
 import ./risk_bounds { BatchBounds, RiskBounds }
-import ./stricter { stricter_shifts_the_risk }
+import ./stricter { spent_limit_ends_the_test, stricter_shifts_the_risk }
 
 // What a batch of some size gives, from each kind of lot.
 type Batch {
@@ -101,11 +101,7 @@ pub spec fn Sowing.is_of(self, request: Request, first: Int, second: Int) -> Boo
 // cross, the first batch is a test by itself.
 pub fn Sowing.boldest_cuts(self) -> Cuts {
   proved require @second.seeds == 0
-  claim every other: Plan {
-    if other.first == @first.seeds and protects_both(other, @bounds.request) {
-      other.fail_below <= result.fail_below and other.pass_from >= result.pass_from
-    }
-  }
+  claim @has_no_bolder_plan(result)
 
   seeds = @first.seeds
   fail_below = @highest_failing_cut()
@@ -125,6 +121,56 @@ pub fn Sowing.boldest_cuts(self) -> Cuts {
   }
 
   Cuts { fail_below, pass_from }
+}
+
+// Returns the boldest cuts for a first batch that isn't a test by itself. If a cut uses up a limit,
+// the next one is returned, since the second batch needs some risk to take. The bounds can't show
+// that, because a large second batch breaks the limit by less than they round off.
+pub fn Sowing.boldest_cuts_with_room(self) -> Cuts {
+  proved require @second.seeds == 0
+  claim @has_no_bolder_plan(result)
+
+  Cuts { fail_below, pass_from } = @boldest_cuts()
+  if pass_from <= fail_below { panic("this first batch needs a second") }
+  cuts = Cuts {
+    fail_below: if @uses_up_limit(fail_below, :grower) { fail_below - 1 } else { fail_below },
+    pass_from: if @uses_up_limit(pass_from, :buyer) { pass_from + 1 } else { pass_from },
+  }
+
+  prove every other: Plan {
+    if other.first == @first.seeds and protects_both(other, @bounds.request) {
+      other.fail_below <= cuts.fail_below and other.pass_from >= cuts.pass_from
+    }
+  } by {
+    if other.fail_below > cuts.fail_below {
+      spent_limit_ends_the_test(other, @bounds.request, :grower)
+    }
+
+    if other.pass_from < cuts.pass_from {
+      spent_limit_ends_the_test(other, @bounds.request, :buyer)
+    }
+  }
+
+  cuts
+}
+
+spec fn Sowing.has_no_bolder_plan(self, cuts: Cuts) -> Bool {
+  every other: Plan {
+    if other.first == @first.seeds and protects_both(other, @bounds.request) {
+      other.fail_below <= cuts.fail_below and other.pass_from >= cuts.pass_from
+    }
+  }
+}
+
+// Whether a cut on the first count, which meets the party's limit, leaves none of it.
+fn Sowing.uses_up_limit(self, cut: Size, party: Party) -> Bool {
+  proved require @second.seeds == 0
+  claim if result {
+    is_at_limit(Plan.single_stage(@first.seeds, cut), @bounds.request, party)
+  }
+
+  single = Plan.single_stage(@first.seeds, cut)
+  not @is_well_within_limit(single, party) and exact.is_at_limit(single, @bounds.request, party)
 }
 
 fn Sowing.highest_failing_cut(self) -> Size {
@@ -295,9 +341,12 @@ fn Sowing.meets_limit(self, plan: Plan, party: Party) -> Bool {
   require @bounds.can_judge(plan)
   claim result or not protects(plan, @bounds.request, party)
 
-  risk = @risk(party, Cuts.of(plan), plan.total_to_pass)
-  if risk < @limit(party) * (1.0 - @margin) { return true }
+  if @is_well_within_limit(plan, party) { return true }
   not @bounds.breaks_limit(plan, party) and exact.meets_limit(plan, @bounds.request, party)
+}
+
+fn Sowing.is_well_within_limit(self, plan: Plan, party: Party) -> Bool {
+  @risk(party, Cuts.of(plan), plan.total_to_pass) < @limit(party) * (1.0 - @margin)
 }
 
 fn Sowing.limit(self, party: Party) -> F64 { F64(@bounds.request.limit(party)) / 100.0 }

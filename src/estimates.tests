@@ -58,6 +58,16 @@ test "a cut that's exactly at a limit is allowed" {
   expect under.sowing(2, 0).boldest_cuts() == Cuts { fail_below: 1, pass_from: 3 }
 }
 
+test "but it leaves no room for a second batch" {
+  // Of three seeds, a good lot loses at least two 2.8% of the time, and a poor lot none 51.2%.
+  var at_limits = Estimator.new(Request { ..usual_request, grower_risk: 2.8, buyer_risk: 51.2 })
+  expect at_limits.sowing(3, 0).boldest_cuts() == Cuts { fail_below: 2, pass_from: 3 }
+  expect at_limits.sowing(3, 0).boldest_cuts_with_room() == Cuts { fail_below: 1, pass_from: 4 }
+
+  var over = Estimator.new(Request { ..usual_request, grower_risk: 2.8001, buyer_risk: 51.2001 })
+  expect over.sowing(3, 0).boldest_cuts_with_room() == Cuts { fail_below: 2, pass_from: 3 }
+}
+
 test "a whole span of second batches is ruled out, if only a coin would save them" {
   // A poor lot is too often perfect until there are 2,302 seeds.
   var high = Estimator.new(Request { ..usual_request, good: 99.99, poor: 99.9, grower_risk: 75 })

@@ -14,6 +14,12 @@ pub fn meets_limit(plan: Plan, request: Request, party: Party) -> Bool {
   risk(plan, request, party).compare(Fraction.of_percent(request.limit(party))) <= 0
 }
 
+pub fn is_at_limit(plan: Plan, request: Request, party: Party) -> Bool {
+  claim result == promise.is_at_limit(plan, request, party)
+
+  risk(plan, request, party).compare(Fraction.of_percent(request.limit(party))) == 0
+}
+
 pub fn risk(plan: Plan, request: Request, party: Party) -> Fraction {
   match party {
     :grower => pass_chance(plan, Odds.of(request.good)).complement()

@@ -29,6 +29,12 @@ pub spec fn protects_both(plan: Plan, request: Request) -> Bool {
   protects_grower(plan, request) and protects_buyer(plan, request)
 }
 
+// Whether the party's risk is exactly at its limit.
+pub spec fn is_at_limit(plan: Plan, request: Request, party: Party) -> Bool {
+  odds = Odds.of(request.rate(party))
+  risk_weight(plan, odds, party) * certain == request.limit(party).units * all_weight(plan, odds)
+}
+
 pub spec fn fills_whole_trays_on_bench(plan: Plan, request: Request) -> Bool {
   plan.first % request.tray == 0
     and plan.second % request.tray == 0

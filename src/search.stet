@@ -151,7 +151,7 @@ fn starting_with(edit estimator: Estimator, trays: Size) -> Family {
   }
 
   first = trays * estimator.request.tray
-  boldest = estimator.sowing(first, 0).boldest_cuts()
+  boldest = estimator.sowing(first, 0).boldest_cuts_with_room()
   Family {
     first,
     second_trays: Span { low: 1, high: estimator.request.bench - trays },

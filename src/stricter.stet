@@ -3,7 +3,8 @@
 import big { power }
 import ./odds { Odds }
 import ./plan { Plan }
-import ./promise { all_weight, protects_buyer, protects_grower, risk_weight }
+import ./promise { all_weight, is_at_limit, protects_both, protects_buyer, protects_grower }
+import ./promise { risk_weight }
 import ./request { Party, Request, certain }
 import ./walk { Rest, start, walk_is_the_plan }
 
@@ -42,6 +43,56 @@ proof fn stricter_passes_less(strict: Rest, lenient: Rest, odds: Odds, seeds: In
   }
 }
 
+// If one of a plan's cuts uses up a limit by itself, the second batch can never rule against that
+// party. So the cut is as good a test without it.
+pub proof fn spent_limit_ends_the_test(plan: Plan, request: Request, party: Party) {
+  spec cut = if party == :grower { plan.fail_below } else { plan.pass_from }
+  spec single = Plan.single_stage(plan.first, cut)
+
+  require protects_both(plan, request), is_at_limit(single, request, party)
+
+  claim protects_both(single, request)
+
+  seeds = plan.first + plan.second
+  (good, poor) = (Odds.of(request.good), Odds.of(request.poor))
+  odds = Odds.of(request.rate(party))
+  limits_by_walk(plan, request, seeds)
+  limits_by_walk(single, request, seeds)
+  risk_by_walk(single, odds, party, request.limit(party).units, seeds)
+  if odds.germinated == 0 or odds.dormant == 0 {
+    sure_lots_have_one_fate(start(single), odds, seeds)
+  } else if party == :grower {
+    any_difference_shows(start(plan), start(single), good, poor, seeds)
+  } else {
+    any_difference_shows(start(single), start(plan), poor, good, seeds)
+  }
+}
+
+// A lot that can give any count tells two plans apart, if another lot does.
+proof fn any_difference_shows(strict: Rest, lenient: Rest, mixed: Odds, other: Odds, seeds: Int) {
+  require is_stricter(strict, lenient), mixed.germinated > 0, mixed.dormant > 0
+  decreases seeds
+  claim strict.passing(mixed, seeds) < lenient.passing(mixed, seeds)
+    or (strict.passing(mixed, seeds) == lenient.passing(mixed, seeds)
+      and strict.passing(other, seeds) == lenient.passing(other, seeds))
+
+  if seeds > 0 {
+    any_difference_shows(strict.after(1), lenient.after(1), mixed, other, seeds - 1)
+    any_difference_shows(strict.after(0), lenient.after(0), mixed, other, seeds - 1)
+  }
+}
+
+proof fn sure_lots_have_one_fate(rest: Rest, odds: Odds, seeds: Int) {
+  require odds.germinated == 0 or odds.dormant == 0, seeds >= 0
+  decreases seeds
+  claim rest.passing(odds, seeds) == 0 or rest.passing(odds, seeds) == power(odds.whole(), seeds)
+
+  if seeds > 0 {
+    sure_lots_have_one_fate(rest.after(1), odds, seeds - 1)
+    sure_lots_have_one_fate(rest.after(0), odds, seeds - 1)
+  }
+}
+
 // Whether a plan meets a limit doesn't depend on how many spare seeds its walk has.
 pub proof fn limits_by_walk(plan: Plan, request: Request, seeds: Int) {
   require seeds >= plan.first + plan.second
@@ -67,6 +118,8 @@ proof fn risk_by_walk(plan: Plan, odds: Odds, party: Party, limit: Int, seeds: I
   spec risk = if party == :grower { all - passing } else { passing }
   claim (risk * certain <= limit * all)
     == (risk_weight(plan, odds, party) * certain <= limit * all_weight(plan, odds))
+  claim (risk * certain == limit * all)
+    == (risk_weight(plan, odds, party) * certain == limit * all_weight(plan, odds))
 
   spare = seeds - plan.first - plan.second
   walk_is_the_plan(plan, odds, seeds)
