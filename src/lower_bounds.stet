@@ -146,6 +146,7 @@ fn descend(odds: Odds, seeds: Size, peak: Size, top: Int) -> Slope {
   var heights = List<Int>(), count = peak, height = top, total = 0
   proof weights_are_not_negative(odds, seeds, peak)
   while height > 0 and count < seeds {
+    // There's one height for each step that has been taken from the peak.
     invariant peak <= count <= seeds and heights.size == count - peak
 
     // Each step rounds down by less than 1, and shrinks what the earlier steps lost. So a height is
@@ -199,8 +200,6 @@ proof fn step_keeps_bounds(
   claim next >= 0 and next * scale <= next_truth <= (next + lost + 1) * scale
 
   mul_monotonic(next * fall, height * rise, scale)
-  mul_monotonic(height * scale, truth, rise)
-
   mul_monotonic(truth, (height + lost) * scale, rise)
 }
 

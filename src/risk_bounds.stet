@@ -275,7 +275,6 @@ proof fn mix_is_over(mix: Mix, lenient: Int, strict: Int, request: Request, part
 
   lenient_weight = risk_weight(mix.lenient, odds, party)
   strict_weight = risk_weight(mix.strict, odds, party)
-  mul_monotonic(strict * all, one * strict_weight, mix.strict_share)
   weight = mix.lenient_share * lenient_weight + mix.strict_share * strict_weight
   over_the_limit(bound, weight, all, shares, request, party)
 }
