@@ -35,7 +35,7 @@ def draw_rates(draws):
 
 
 def draw_limits(draws, rates):
-    """Half of the time, a limit is exactly the risk of a cut on a few seeds, if that can be typed."""
+    """Half of the time, a limit is exactly the risk of a cut on a few seeds, if it can be."""
     good, poor = (Fraction(rate) / 100 for rate in rates)
     seeds = draws.randint(1, 3)
     cut = draws.randint(1, seeds)
