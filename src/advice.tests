@@ -10,6 +10,15 @@ test "the check refuses a plan that breaks any one condition" {
   expect not qualifies(Plan.single_stage(125, 107), Request { ..usual_request, tray: 24 })
 }
 
+test "on a bench that's cleared, the check needs each batch to fit" {
+  cleared = Request { ..usual_request, bench: 3, clear_bench: true }
+  plan = Plan { first: 50, second: 75, fail_below: 40, pass_from: 45, total_to_pass: 107 }
+  expect qualifies(plan, cleared)
+  expect not qualifies(plan, Request { ..cleared, clear_bench: false })
+  expect not qualifies(plan, Request { ..cleared, bench: 2 })
+  expect not qualifies(Plan.single_stage(125, 107), cleared)
+}
+
 test "there's no advice from probabilities that don't sum to one" {
   LogFactorials.through.answer_next([0.0])
   expect advise(usual_request) fails :wrong_sum(25, _)
@@ -23,10 +32,11 @@ test "no advice wastes seeds, and more room never makes it worse" (
   buyer_risk: Risk,
   tray: Few,
   bench: Few,
+  clear_bench: Bool,
 ) {
   (good, poor) = (max(rates.0, rates.1), min(rates.0, rates.1))
   if good == poor { return }
-  request = Request { good, poor, grower_risk, buyer_risk, tray, bench }
+  request = Request { good, poor, grower_risk, buyer_risk, tray, bench, clear_bench }
   advice = advise(request) else return
   plan = advice.plan
 

@@ -25,7 +25,8 @@ fn first_step(plan: Plan, request: Request) -> Text {
 }
 
 fn second_step(plan: Plan, request: Request) -> Text {
-  "2. Sow another {batch(plan.second, request)}. Add its count to the first.\n"
+  clear = if request.clear_bench { "Clear the bench. " } else { "" }
+  "2. {clear}Sow another {batch(plan.second, request)}. Add its count to the first.\n"
     + instructions(second_rows(plan))
 }
 

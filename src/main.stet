@@ -23,7 +23,8 @@ fn report_nothing_fits(request: Request) -> u8 {
   proved require every plan: Plan { not keeps_promise(plan, request) }
 
   bench = batch(request.bench_seeds(), request)
+  size = if request.clear_bench { "{bench} a batch" } else { bench }
   reason =
-    system.unquoted_line("no test of up to {bench} with one final pass mark meets both risk limits")
+    system.unquoted_line("no test of up to {size} with one final pass mark meets both risk limits")
   io.report(exit_nothing_fits, "seedplan: nothing fits on the bench: {reason}")
 }

@@ -57,11 +57,80 @@ test "when one tray is enough, the card has one step" with scenarios {
   })
 }
 
+const cleared_card = """
+  GERMINATION TEST: good lot 90%, poor lot 80%
+
+  1. Sow 50 seeds (2 trays). Count the seeds that germinate.
+        0 to 39  FAIL the lot
+       40 to 44  SOW a second batch (step 2)
+       45 to 50  PASS the lot
+
+  2. Clear the bench. Sow another 75 seeds (3 trays). Add its count to the first.
+         0 to 106  FAIL the lot
+       107 to 125  PASS the lot
+
+  Grower's risk (a good lot fails)  4.2349%  limit 5%
+  Buyer's risk (a poor lot passes)  9.5929%  limit 10%
+
+  On average  Seeds  Trays   Second batch
+  Good lot     78.1   3.12  37.5% of lots
+  Poor lot     90.2   3.61  53.6% of lots
+
+  No single-stage test fits on this bench.
+
+  """
+
+test "a bench that's cleared only has to hold one batch at a time" with scenarios {
+  with_tool(() => {
+    expect run_command(usual.replace("bench 8", "bench 3 --clear-bench"))
+      == CommandResult { stdout: cleared_card }
+  })
+}
+
+const perfect = "--good 100 --poor 90 --grower-risk 5 --buyer-risk 1 --tray 25 --bench 1"
+
+const perfect_card = """
+  GERMINATION TEST: good lot 100%, poor lot 90%
+
+  1. Sow 25 seeds (1 tray). Count the seeds that germinate.
+       0 to 24  FAIL the lot
+            25  SOW a second batch (step 2)
+
+  2. Clear the bench. Sow another 25 seeds (1 tray). Add its count to the first.
+       0 to 49  FAIL the lot
+            50  PASS the lot
+
+  Grower's risk (a good lot fails)  0.0000%  limit 5%
+  Buyer's risk (a poor lot passes)  0.5154%  limit 1%
+
+  On average  Seeds  Trays    Second batch
+  Good lot     50.0   2.00  100.0% of lots
+  Poor lot     26.8   1.07    7.2% of lots
+
+  No single-stage test fits on this bench.
+
+  """
+
+test "so even a perfect lot may need two batches" with scenarios {
+  with_tool(() => {
+    expect run_command("{perfect} --clear-bench") == CommandResult { stdout: perfect_card }
+  })
+}
+
 test "when nothing fits on the bench, the program says so" with scenarios {
   message = "nothing fits on the bench: no test of up to 100 seeds (4 trays)"
     + " with one final pass mark meets both risk limits"
   with_tool(() => {
     expect run_command(usual.replace("bench 8", "bench 4"))
+      == CommandResult { exit_code: 1, stderr: "seedplan: {message}\n" }
+  })
+}
+
+test "so it does for a bench that's cleared" with scenarios {
+  message = "nothing fits on the bench: no test of up to 50 seeds (2 trays) a batch"
+    + " with one final pass mark meets both risk limits"
+  with_tool(() => {
+    expect run_command(usual.replace("bench 8", "bench 2 --clear-bench"))
       == CommandResult { exit_code: 1, stderr: "seedplan: {message}\n" }
   })
 }

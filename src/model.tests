@@ -3,7 +3,7 @@
 import ./plan { Plan }
 import ./request { Percent, Request }
 
-// A request with its rates in tenths and its limits in hundredths. The bench may hold at most 16
+// A request with its rates in tenths and its limits in hundredths. A plan may have at most 16
 // seeds, so that chances fit an Int.
 pub data SmallRequest {
   good: Int,
@@ -12,6 +12,7 @@ pub data SmallRequest {
   buyer_risk: Int,
   tray: Int,
   bench: Int,
+  clear_bench: Bool = false,
 }
 
 pub fn SmallRequest.request(self) -> Request {
@@ -22,6 +23,7 @@ pub fn SmallRequest.request(self) -> Request {
     buyer_risk: Percent(@buyer_risk),
     tray: @tray,
     bench: @bench,
+    clear_bench: @clear_bench,
   }
 }
 
@@ -41,8 +43,9 @@ pub fn SmallRequest.best_single_stage(self) -> Plan? {
 // Returns the plan of one stage or two with the lowest average, breaking ties as README.md says.
 pub fn SmallRequest.best_plan(self) -> Plan? {
   var best = @best_single_stage()
-  for first_trays in 1..@bench {
-    for second_trays in 1..=@bench - first_trays {
+  for first_trays in 1..=@bench {
+    for second_trays in 1..=@bench {
+      if not @clear_bench and first_trays + second_trays > @bench { break }
       (first, second) = (first_trays * @tray, second_trays * @tray)
       for fail_below in 0..=first {
         for pass_from in fail_below + 1..=first + 1 {

@@ -1,4 +1,4 @@
-// When every seed of a good lot germinates, a second batch saves nothing. Only proofs use this.
+// When every seed of a good lot germinates, a second batch saves no seeds. Only proofs use this.
 import big { power }
 import ./average_bounds { bounds_put_in_order, first_batch_is_always_sown }
 import ./lower_bounds { one }
@@ -12,7 +12,7 @@ import ./walk { Rest, start }
 // Sow at once all that the other plan sows of a perfect lot, and pass only if every seed comes up.
 pub proof fn one_stage_is_enough(smallest: Plan?, other: Plan, request: Request) {
   require request.good == 100, is_smallest_single_stage(smallest, request)
-  require keeps_promise(other, request)
+  require keeps_promise(other, request), smallest is not none or not request.clear_bench
   claim smallest is some(plan) and is_no_dearer(plan, other, request)
 
   (good, poor) = (Odds.of(request.good), Odds.of(request.poor))
@@ -30,7 +30,9 @@ pub proof fn one_stage_is_enough(smallest: Plan?, other: Plan, request: Request)
   one_path_decides(start(other), good, all_seeds)
   one_path_decides(start(single), good, all_seeds)
   passing_only_perfect_is_strictest(start(single), start(other), poor, all_seeds)
-  prove keeps_promise(single, request)
+
+  // If that doesn't fit the bench, it's larger than any single-stage test that does.
+  prove keeps_promise(single, request) or (request.clear_bench and seeds > request.bench_seeds())
 
   if smallest is some(plan) {
     if seeds == other.first {

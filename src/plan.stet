@@ -34,5 +34,6 @@ pub fn Plan.most_seeds(self) -> Int { @first + @second }
 
 pub fn Plan.fits_bench(self, request: Request) -> Bool {
   is_in_whole_trays = @first % request.tray == 0 and @second % request.tray == 0
-  is_in_whole_trays and @most_seeds() <= request.bench_seeds()
+  most_at_once = if request.clear_bench { max(@first, @second) } else { @most_seeds() }
+  is_in_whole_trays and most_at_once <= request.bench_seeds()
 }

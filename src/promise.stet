@@ -36,9 +36,12 @@ pub spec fn is_at_limit(plan: Plan, request: Request, party: Party) -> Bool {
 }
 
 pub spec fn fills_whole_trays_on_bench(plan: Plan, request: Request) -> Bool {
+  (first, second) = (plan.first / request.tray, plan.second / request.tray)
   plan.first % request.tray == 0
     and plan.second % request.tray == 0
-    and plan.first / request.tray + plan.second / request.tray <= request.bench
+    and first <= request.bench
+    and second <= request.bench
+    and (request.clear_bench or first + second <= request.bench)
 }
 
 pub spec fn keeps_promise(plan: Plan, request: Request) -> Bool {
@@ -63,12 +66,16 @@ pub spec fn is_cheapest(found: Plan?, request: Request) -> Bool {
 
 // No single-stage test that keeps the promise is smaller than this one. If this is none, none does.
 pub spec fn is_smallest_single_stage(found: Plan?, request: Request) -> Bool {
-  (if found is some(plan) { plan.second == 0 and plan.first % request.tray == 0 } else { true })
+  (if found is some(plan) { is_one_batch_on_bench(plan, request) } else { true })
     and every other: Plan {
       if other.second == 0 and keeps_promise(other, request) {
         found is some(plan) and plan.first <= other.first
       }
     }
+}
+
+spec fn is_one_batch_on_bench(plan: Plan, request: Request) -> Bool {
+  plan.second == 0 and fills_whole_trays_on_bench(plan, request)
 }
 
 pub spec fn all_weight(plan: Plan, odds: Odds) -> Int {

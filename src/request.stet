@@ -13,12 +13,13 @@ pub type Positive = Int where it >= 1, "has to be at least 1"
 
 // Finds the two-stage germination test that uses the fewest seeds on average for a good lot.
 pub data Request {
-  good: Rate,         // a good lot's germination rate, such as 90
-  poor: Rate,         // a poor lot's germination rate, such as 80
-  grower_risk: Risk,  // the highest chance you accept of failing a good lot, such as 5
-  buyer_risk: Risk,   // the highest chance you accept of passing a poor lot, such as 10
-  tray: Positive,     // how many seeds fill a tray
-  bench: Positive,    // how many trays the bench holds, for both batches together
+  good: Rate,                 // a good lot's germination rate, such as 90
+  poor: Rate,                 // a poor lot's germination rate, such as 80
+  grower_risk: Risk,          // the highest chance you accept of failing a good lot, such as 5
+  buyer_risk: Risk,           // the highest chance you accept of passing a poor lot, such as 10
+  tray: Positive,             // how many seeds fill a tray
+  bench: Positive,            // how many trays the bench holds at once
+  clear_bench: Bool = false,  // you clear the bench between batches, so each has it to itself
 }
   where poor < good, "--poor has to be below --good",
     bench <= Size.max_items() / tray, "--tray times --bench is too many seeds to count"
@@ -29,10 +30,19 @@ pub Request is cli.Cli {
   grower_risk as "--grower-risk PERCENT",
   buyer_risk as "--buyer-risk PERCENT",
   tray as "--tray SEEDS",
-  bench as "--bench TRAYS"
+  bench as "--bench TRAYS",
+  clear_bench as "--clear-bench"
 }
 
 pub fn Request.bench_seeds(self) -> Int { @tray * @bench }
+
+// The most trays that a second batch can have, after a first batch of this many.
+pub fn Request.room_after(self, first_trays: Int) -> Int {
+  if @clear_bench { @bench } else { @bench - first_trays }
+}
+
+// The most trays that a plan can have, in both batches together.
+pub fn Request.most_trays(self) -> Int { @bench + @room_after(@bench) }
 
 // The grower is hurt when a good lot fails, and the buyer when a poor lot passes.
 pub type Party = grower | buyer

@@ -87,8 +87,9 @@ pub fn best_plan(edit estimator: Estimator, single_stage: Plan?) -> Plan? {
   request = estimator.request
 
   // A perfect lot always takes the same path through a plan, so one batch of that many seeds does
-  // as well. Searching would only turn up a tie for each way to divide that batch.
-  if request.good == 100 {
+  // as well. Searching would only turn up a tie for each way to divide that batch. But a bench
+  // that's cleared may hold the parts and not the whole.
+  if request.good == 100 and (single_stage is not none or not request.clear_bench) {
     prove every other: Plan {
       if keeps_promise(other, request) {
         single_stage is some(plan) and is_no_dearer(plan, other, request)
@@ -102,11 +103,14 @@ pub fn best_plan(edit estimator: Estimator, single_stage: Plan?) -> Plan? {
 
   var search = Search { request }
   if single_stage is some(plan) { search.offer(edit estimator, plan) }
-  if single_stage is none and not may_suffice(edit estimator, request.bench) { return none }
+  if single_stage is none and not may_suffice(edit estimator, request.most_trays()) { return none }
 
-  // A first batch that's as large as the single-stage test can't save anything.
+  // A first batch that's as large as the single-stage test can't save anything. Otherwise it only
+  // has to leave room for a second.
   too_many_trays = if single_stage is some(plan) {
     plan.first / request.tray
+  } else if request.clear_bench {
+    request.bench + 1
   } else {
     request.bench
   }
@@ -154,7 +158,7 @@ fn starting_with(edit estimator: Estimator, trays: Size) -> Family {
   boldest = estimator.sowing(first, 0).boldest_cuts_with_room()
   Family {
     first,
-    second_trays: Span { low: 1, high: estimator.request.bench - trays },
+    second_trays: Span { low: 1, high: estimator.request.room_after(trays) },
     fail_below: Span { low: 0, high: boldest.fail_below },
     pass_from: Span { low: boldest.pass_from, high: first + 1 },
   }

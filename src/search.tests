@@ -45,6 +45,15 @@ test "the best plan is the model's" {
   })
 }
 
+test "so it is on a bench that's cleared" {
+  set_time_limit(120s)
+  (tray, bench) = each((1, 1), (1, 2), (1, 4), (2, 3), (3, 2), (8, 1))
+  for_small_requests(tray, bench, uncleared => {
+    small = SmallRequest { ..uncleared, clear_bench: true }
+    expect best_for(small.request()) == small.best_plan()
+  })
+}
+
 type Tenths = Int where 0 <= it <= 10
 type Hundredths = Int where 1 <= it <= 99
 type SmallTray = Int where 1 <= it <= 4
@@ -59,6 +68,9 @@ test "it's the model's for any limits" (
   if good == poor { return }
   small = SmallRequest { good, poor, grower_risk, buyer_risk, tray, bench: 12 / tray }
   expect best_for(small.request()) == small.best_plan()
+
+  cleared = SmallRequest { ..small, bench: 6 / tray, clear_bench: true }
+  expect best_for(cleared.request()) == cleared.best_plan()
 }
 
 // Simon (1989) lists 0/9, 2/17 as the two-stage trial that uses the fewest patients, 12.0 on

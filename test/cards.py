@@ -10,10 +10,10 @@ OPTIONS = ["--good", "--poor", "--grower-risk", "--buyer-risk", "--tray", "--ben
 
 
 def parse(request):
-    """Turns the options' values, as in "90 80 5 10 25 8", into a search's arguments."""
+    """Turns the options' values, as in "90 80 5 10 25 8 --clear-bench", into a search's arguments."""
     words = request.split()
     good, poor, *limits = (Fraction(word) / 100 for word in words[:4])
-    return good, poor, limits, int(words[4]), int(words[5])
+    return good, poor, limits, int(words[4]), int(words[5]), "--clear-bench" in words
 
 
 def read_step(step):
@@ -27,7 +27,7 @@ def read_step(step):
 
 
 def read_plan(card):
-    steps = [read_step(part) for part in card.split("\n\n") if re.match(r"\d\. Sow", part)]
+    steps = [read_step(part) for part in card.split("\n\n") if re.match(r"\d\. ", part)]
     first, after_first = steps[0]
     assert len(after_first) == first + 1 and ("SOW" in after_first) == (len(steps) == 2), card
     second, after_second = steps[-1] if len(steps) == 2 else (0, after_first)
@@ -43,8 +43,8 @@ def check_figures(pattern, card, *values):
 
 
 def check_savings(card, plan, request):
-    good, poor, _, tray, _ = request
-    single = smallest_single_stage(*request)
+    good, poor, limits, tray, bench, *_ = request
+    single = smallest_single_stage(good, poor, limits, tray, bench)
     if plan[1] == 0:
         assert (plan[0], plan[2]) == single and "This is a single-stage test." in card, card
         return
@@ -64,7 +64,8 @@ def check_savings(card, plan, request):
 
 
 def run_program(request, **options):
-    arguments = [part for pair in zip(OPTIONS, request.split()) for part in pair]
+    words = request.split()
+    arguments = [part for pair in zip(OPTIONS, words) for part in pair] + words[len(OPTIONS) :]
     return subprocess.run([os.environ["PROGRAM"], *arguments], capture_output=True, text=True, **options)
 
 
@@ -75,7 +76,7 @@ def read_card(run):
 
 def check(request, best):
     """Expects a card that averages `best` seeds for a good lot, or no card if that's None."""
-    good, poor, limits, tray, bench = parse(request)
+    good, poor, limits, tray, bench, clear_bench = parse(request)
     run = run_program(request)
     if best is None:
         assert (run.returncode, run.stdout) == (1, "") and "nothing fits" in run.stderr, run
@@ -84,7 +85,9 @@ def check(request, best):
     assert run.returncode == 0, run
     card = read_card(run)
     plan = read_plan(card)
-    assert plan[0] % tray == plan[1] % tray == 0 and plan[0] + plan[1] <= tray * bench, run
+    at_once = max(plan[:2]) if clear_bench else sum(plan[:2])
+    assert plan[0] % tray == plan[1] % tray == 0 and at_once <= tray * bench, run
+    assert ("2. Clear the bench. Sow another" in card) == (clear_bench and plan[1] > 0), run
     assert average(plan, good) == best, (run, float(best))
     trays = re.findall(r"Sow .*\((\d+) tray", card)
     assert [int(count) * tray for count in trays] == [seeds for seeds in plan[:2] if seeds], run

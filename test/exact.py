@@ -63,14 +63,14 @@ def meets_limit(plan, rate, limit, is_grower):
     return wrong * limit.denominator <= limit.numerator * everything
 
 
-def try_every_plan(good, poor, limits, tray, bench):
+def try_every_plan(good, poor, limits, tray, bench, clear_bench=False):
     """Tries every plan. It skips only cuts that break a limit before any second batch is sown."""
     best = None
     for first in range(tray, tray * bench + 1, tray):
         alone = [risks((first, 0, cut, cut, 0), good, poor) for cut in range(first + 2)]
         fail_cuts = [cut for cut, risk in enumerate(alone) if risk[0] <= limits[0]]
         pass_cuts = [cut for cut, risk in enumerate(alone) if risk[1] <= limits[1]]
-        for second in range(0, tray * bench - first + 1, tray):
+        for second in range(0, tray * bench - (0 if clear_bench else first) + 1, tray):
             for cuts in ((low, high) for low in fail_cuts for high in pass_cuts if low <= high):
                 cost = average((first, second, *cuts, 0), good)
                 if best is not None and cost >= best:
@@ -87,7 +87,7 @@ def first_where(values, test):
     return values.start + bisect_left(values, True, key=test)
 
 
-def try_every_pair_of_batches(good, poor, limits, tray, bench):
+def try_every_pair_of_batches(good, poor, limits, tray, bench, clear_bench=False):
     """Gives try_every_plan's answer at a lab's sizes.
 
     It relies only on this: raising a cut or the mark passes fewer lots, and widening the cuts or
@@ -108,7 +108,7 @@ def try_every_pair_of_batches(good, poor, limits, tray, bench):
         least_high = first_where(cuts, lambda cut: suits_buyer(first, 0, cut, cut, 0))
         if least_high <= most_low:
             return first
-        for second in range(tray, tray * bench - first + 1, tray):
+        for second in range(tray, tray * bench - (0 if clear_bench else first) + 1, tray):
             if best is not None and average((first, second, most_low, least_high, 0), good) >= best:
                 break
             marks = range(first + second + 2)

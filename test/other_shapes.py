@@ -26,7 +26,7 @@ def follow(card, rate):
 
 def compare(request, card):
     """Expects the card to qualify. Returns its average and the program's, to one decimal place."""
-    good, poor, limits, tray, bench = parse(request)
+    good, poor, limits, tray, bench, *_ = parse(request)
     assert card[0] % tray == card[1] % tray == 0 and card[0] + card[1] <= tray * bench
     assert 1 - follow(card, good)[0] <= limits[0] and follow(card, poor)[0] <= limits[1]
     best = try_every_pair_of_batches(*parse(request))

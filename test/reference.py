@@ -18,6 +18,12 @@ REQUESTS = [
     "50 20 50 1 1 22",
     "100 90 5 5 10 5",
     "10 0 5 5 3 14",
+    "90 80 5 10 25 2 --clear-bench",
+    "90 80 5 10 25 3 --clear-bench",
+    "90 80 5 10 10 7 --clear-bench",
+    "90 70 10 10 1 13 --clear-bench",
+    "100 90 5 5 4 5 --clear-bench",
+    "10 0 5 5 3 6 --clear-bench",
 ]
 
 for request in REQUESTS:

@@ -3,7 +3,9 @@
 set -eu
 
 plan() {
-  "$PROGRAM" --good "$1" --poor "$2" --grower-risk "$3" --buyer-risk "$4" --tray "$5" --bench "$6" > out
+  required="--good $1 --poor $2 --grower-risk $3 --buyer-risk $4 --tray $5 --bench $6"
+  shift 6
+  "$PROGRAM" $required "$@" > out
 }
 
 expect_text() {
@@ -12,6 +14,7 @@ expect_text() {
 
 "$PROGRAM" --help > out
 expect_text '--grower-risk PERCENT'
+expect_text '--clear-bench'
 
 # Ten thousand seeds, chosen one at a time, on a bench with no end.
 plan 90 89 5 5 1 1000000000000
@@ -25,6 +28,11 @@ expect_text '1. Sow 307 seeds'
 # Every way to divide these seeds is a tie. The number is ln(0.05) / ln(0.9999), rounded up.
 plan 100 99.99 5 5 1 100000
 expect_text '1. Sow 29,956 seeds'
+
+# So it is when they have to be divided, and then the larger first batch wins.
+plan 100 99.99 5 5 1 20000 --clear-bench
+expect_text '1. Sow 20,000 seeds'
+expect_text '2. Clear the bench. Sow another 9,956 seeds'
 
 # This bench is just large enough that no quick bound rules it out.
 code=0
