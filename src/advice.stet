@@ -17,7 +17,7 @@ pub type Advice {
   claim is_cheapest(@plan, @request)
   claim is_smallest_single_stage(@single_stage, @request)
 
-// Returns none if no plan that fits the bench meets both limits.
+// Returns none if no plan that fits the bench meets all of the limits.
 pub fn advise(request: Request) -> Advice? {
   claim if succeeds and result is some(advice) { advice.request == request }
   claim if succeeds and result is none {
@@ -41,4 +41,5 @@ fn qualifies(plan: Plan, request: Request) -> Bool {
   plan.fits_bench(request)
     and exact.meets_limit(plan, request, :grower)
     and exact.meets_limit(plan, request, :buyer)
+    and exact.meets_second_batch_limit(plan, request)
 }

@@ -19,6 +19,13 @@ test "on a bench that's cleared, the check needs each batch to fit" {
   expect not qualifies(Plan.single_stage(125, 107), cleared)
 }
 
+test "the check holds poor lots to the second-batch limit, as well as good ones" {
+  // 37.5% of good lots need a second batch, and 53.6% of poor lots.
+  plan = Plan { first: 50, second: 75, fail_below: 40, pass_from: 45, total_to_pass: 107 }
+  expect qualifies(plan, Request { ..usual_request, second_batch_limit: 53.6 })
+  expect not qualifies(plan, Request { ..usual_request, second_batch_limit: 53.5 })
+}
+
 test "there's no advice from probabilities that don't sum to one" {
   LogFactorials.through.answer_next([0.0])
   expect advise(usual_request) fails :wrong_sum(25, _)
@@ -33,10 +40,21 @@ test "no advice wastes seeds, and more room never makes it worse" (
   tray: Few,
   bench: Few,
   clear_bench: Bool,
+  second_batch_limit: Rate?,
 ) {
   (good, poor) = (max(rates.0, rates.1), min(rates.0, rates.1))
   if good == poor { return }
-  request = Request { good, poor, grower_risk, buyer_risk, tray, bench, clear_bench }
+  request = Request {
+    good,
+    poor,
+    grower_risk,
+    buyer_risk,
+    tray,
+    bench,
+    clear_bench,
+    second_batch_limit,
+  }
+
   advice = advise(request) else return
   plan = advice.plan
 

@@ -10,8 +10,8 @@ pub fn card(advice: Advice) -> Text {
   (plan, request) = (advice.plan, advice.request)
   var sections: List<Text> = [heading(request), first_step(plan, request)]
   if plan.second > 0 { sections.push(second_step(plan, request)) }
-  sections.push(risks(plan, request))
-  sections.push(if plan.second > 0 { savings(advice) } else { no_savings })
+  sections.push(risks(plan, request) + second_batch_limit(request))
+  sections.push(if plan.second > 0 { savings(advice) } else { no_savings(request) })
   sections.join("\n")
 }
 
@@ -61,8 +61,16 @@ fn risks(plan: Plan, request: Request) -> Text {
   unicode.format_table(lines, [:left, :right])
 }
 
-const no_savings = "This is a single-stage test.\n"
-  + "No two-stage test with one final pass mark fits and uses fewer seeds.\n"
+fn second_batch_limit(request: Request) -> Text {
+  limit = request.second_batch_limit else return ""
+  "Second-batch limit: {percent(limit)} of good lots, and of poor lots.\n"
+}
+
+fn no_savings(request: Request) -> Text {
+  keeps = if request.second_batch_limit is none { "" } else { ", keeps the second-batch limit" }
+  "This is a single-stage test.\n"
+    + "No two-stage test with one final pass mark fits{keeps} and uses fewer seeds.\n"
+}
 
 fn savings(advice: Advice) -> Text {
   usage(advice.plan, advice.request) + "\n" + comparison(advice)

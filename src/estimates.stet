@@ -7,8 +7,10 @@ import ./exact
 import ./odds { Odds }
 import ./plan { Plan }
 import ./promise { is_at_limit, protects, protects_both, protects_buyer, protects_grower }
+import ./promise { keeps_second_batch_limit }
 import ./request { Party, Request }
 import ./risk_bounds { BatchBounds, RiskBounds }
+import ./second_batch
 import ./stricter { spent_limit_ends_the_test, stricter_shifts_the_risk }
 
 // What a batch of some size gives, from each kind of lot.
@@ -53,6 +55,14 @@ pub fn Estimator.most_average(edit self, plan: Plan) -> i128 {
   claim if succeeds { averages_at_most(plan, Odds.of(@request.good), result) }
 
   average_bounds.most_average(plan, @batch(plan.first).bounds.good)
+}
+
+pub fn Estimator.meets_second_batch_limit(edit self, plan: Plan) -> Bool {
+  claim @request == old @request
+  claim if succeeds { result == keeps_second_batch_limit(plan, @request) }
+
+  bounds = @batch(plan.first).bounds
+  second_batch.meets_limit(plan, @request, bounds)
 }
 
 fn Estimator.batch(edit self, seeds: Size) -> Batch {

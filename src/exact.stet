@@ -27,6 +27,20 @@ pub fn risk(plan: Plan, request: Request, party: Party) -> Fraction {
   }
 }
 
+pub fn meets_second_batch_limit(plan: Plan, request: Request) -> Bool {
+  claim result == promise.keeps_second_batch_limit(plan, request)
+
+  limit = request.second_batch_limit else return true
+  sows_again_at_most(plan, request.good, limit) and sows_again_at_most(plan, request.poor, limit)
+}
+
+pub fn sows_again_at_most(plan: Plan, rate: Rate, limit: Rate) -> Bool {
+  claim result == promise.sows_again_at_most(plan, rate, limit)
+
+  proof promise.second_batch_by_tails(plan, Odds.of(rate), 0)
+  second_batch_chance(plan, rate).compare(Fraction.of_percent(limit)) <= 0
+}
+
 pub fn second_batch_chance(plan: Plan, rate: Rate) -> Fraction {
   odds = Odds.of(rate)
   tails = upper_tails(odds, plan.first, plan.fail_below, plan.pass_from)

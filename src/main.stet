@@ -24,7 +24,9 @@ fn report_nothing_fits(request: Request) -> u8 {
 
   bench = batch(request.bench_seeds(), request)
   size = if request.clear_bench { "{bench} a batch" } else { bench }
-  reason =
-    system.unquoted_line("no test of up to {size} with one final pass mark meets both risk limits")
+  also = if request.second_batch_limit is none { "" } else { " and the second-batch limit" }
+  reason = system.unquoted_line(
+    "no test of up to {size} with one final pass mark meets both risk limits{also}"
+  )
   io.report(exit_nothing_fits, "seedplan: nothing fits on the bench: {reason}")
 }

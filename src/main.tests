@@ -117,6 +117,91 @@ test "so even a perfect lot may need two batches" with scenarios {
   })
 }
 
+const limited_card = """
+  GERMINATION TEST: good lot 90%, poor lot 80%
+
+  1. Sow 75 seeds (3 trays). Count the seeds that germinate.
+        0 to 62  FAIL the lot
+       63 to 64  SOW a second batch (step 2)
+       65 to 75  PASS the lot
+
+  2. Sow another 100 seeds (4 trays). Add its count to the first.
+         0 to 150  FAIL the lot
+       151 to 175  PASS the lot
+
+  Grower's risk (a good lot fails)  4.8243%  limit 5%
+  Buyer's risk (a poor lot passes)  9.7836%  limit 10%
+  Second-batch limit: 20% of good lots, and of poor lots.
+
+  On average  Seeds  Trays   Second batch
+  Good lot     84.2   3.37   9.2% of lots
+  Poor lot     89.7   3.59  14.7% of lots
+
+  A single-stage test takes 125 seeds (5 trays), and passes at 107 or more.
+  For a good lot, this plan saves 40.8 seeds on average (32.6%).
+
+  """
+
+test "a second-batch limit trades a few seeds for less waiting" with scenarios {
+  with_tool(() => {
+    expect run_command("{usual} --second-batch-limit 20") == CommandResult { stdout: limited_card }
+  })
+}
+
+const cleared_and_limited_card = """
+  GERMINATION TEST: good lot 90%, poor lot 80%
+
+  1. Sow 75 seeds (3 trays). Count the seeds that germinate.
+        0 to 62  FAIL the lot
+       63 to 65  SOW a second batch (step 2)
+       66 to 75  PASS the lot
+
+  2. Clear the bench. Sow another 75 seeds (3 trays). Add its count to the first.
+         0 to 127  FAIL the lot
+       128 to 150  PASS the lot
+
+  Grower's risk (a good lot fails)  4.5604%  limit 5%
+  Buyer's risk (a poor lot passes)  7.7940%  limit 10%
+  Second-batch limit: 20% of good lots, and of poor lots.
+
+  On average  Seeds  Trays   Second batch
+  Good lot     88.5   3.54  18.0% of lots
+  Poor lot     89.2   3.57  19.0% of lots
+
+  No single-stage test fits on this bench.
+
+  """
+
+test "the two options work together" with scenarios {
+  with_tool(() => {
+    expect run_command(usual.replace("bench 8", "bench 3 --clear-bench --second-batch-limit 20"))
+      == CommandResult { stdout: cleared_and_limited_card }
+  })
+}
+
+const no_waiting_card = """
+  GERMINATION TEST: good lot 90%, poor lot 80%
+
+  1. Sow 125 seeds (5 trays). Count the seeds that germinate.
+         0 to 106  FAIL the lot
+       107 to 125  PASS the lot
+
+  Grower's risk (a good lot fails)  4.2782%  limit 5%
+  Buyer's risk (a poor lot passes)  6.9022%  limit 10%
+  Second-batch limit: 0% of good lots, and of poor lots.
+
+  This is a single-stage test.
+  No two-stage test with one final pass mark fits, keeps the second-batch limit and uses fewer seeds.
+
+  """
+
+test "a second-batch limit of 0 leaves only single-stage tests" with scenarios {
+  with_tool(() => {
+    expect run_command("{usual} --second-batch-limit 0")
+      == CommandResult { stdout: no_waiting_card }
+  })
+}
+
 test "when nothing fits on the bench, the program says so" with scenarios {
   message = "nothing fits on the bench: no test of up to 100 seeds (4 trays)"
     + " with one final pass mark meets both risk limits"
@@ -131,6 +216,15 @@ test "so it does for a bench that's cleared" with scenarios {
     + " with one final pass mark meets both risk limits"
   with_tool(() => {
     expect run_command(usual.replace("bench 8", "bench 2 --clear-bench"))
+      == CommandResult { exit_code: 1, stderr: "seedplan: {message}\n" }
+  })
+}
+
+test "so it does with a second-batch limit" with scenarios {
+  message = "nothing fits on the bench: no test of up to 25 seeds (1 tray) a batch"
+    + " with one final pass mark meets both risk limits and the second-batch limit"
+  with_tool(() => {
+    expect run_command("{perfect} --clear-bench --second-batch-limit 99")
       == CommandResult { exit_code: 1, stderr: "seedplan: {message}\n" }
   })
 }
@@ -166,5 +260,20 @@ test "a request that makes no sense is refused" with scenarios {
       "bench {Int.max_value()}",
       "--tray times --bench is too many seeds to count",
     )
+  })
+}
+
+test "so is a second-batch limit that isn't a percentage" with scenarios {
+  with_tool(() => {
+    option = "--second-batch-limit"
+    for limit in ["-0.0001", "100.0001"] {
+      message = "{option}: has to be a percentage from 0 to 100"
+      expect_refusal("bench 8", "bench 8 {option} {limit}", message)
+    }
+
+    for limit in ["20.00001", "20%", "nan", ""] {
+      message = "{option} has to be a number with at most 4 decimal places"
+      expect_refusal("bench 8", "bench 8 {option}={limit}", message)
+    }
   })
 }

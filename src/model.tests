@@ -13,6 +13,7 @@ pub data SmallRequest {
   tray: Int,
   bench: Int,
   clear_bench: Bool = false,
+  second_batch_limit: Int? = none,
 }
 
 pub fn SmallRequest.request(self) -> Request {
@@ -24,6 +25,7 @@ pub fn SmallRequest.request(self) -> Request {
     tray: @tray,
     bench: @bench,
     clear_bench: @clear_bench,
+    second_batch_limit: if @second_batch_limit is some(limit) { Percent(limit) } else { none },
   }
 }
 
@@ -77,6 +79,14 @@ fn SmallRequest.qualifies(self, plan: Plan) -> Bool {
   all = 10.pow(plan.first + plan.second)
   100 * (all - passing(plan, @good)) <= @grower_risk * all
     and 100 * passing(plan, @poor) <= @buyer_risk * all
+    and @seldom_sows_again(plan, @good)
+    and @seldom_sows_again(plan, @poor)
+}
+
+fn SmallRequest.seldom_sows_again(self, plan: Plan, tenths: Int) -> Bool {
+  limit = @second_batch_limit else return true
+  sowing_again = chances(plan.first, tenths)[plan.fail_below..plan.pass_from].sum()
+  100 * sowing_again <= limit * 10.pow(plan.first)
 }
 
 // Returns the chance that a lot passes, times 10 for each seed.

@@ -3,7 +3,7 @@
 import big { power }
 import ./odds { Odds, tail_of_all }
 import ./plan { Plan }
-import ./request { Party, Request, certain }
+import ./request { Party, Rate, Request, certain }
 
 // The chance that a good lot doesn't pass is at most the grower's limit.
 pub spec fn protects_grower(plan: Plan, request: Request) -> Bool {
@@ -44,10 +44,23 @@ pub spec fn fills_whole_trays_on_bench(plan: Plan, request: Request) -> Bool {
     and (request.clear_bench or first + second <= request.bench)
 }
 
+// The chance that a lot with this rate needs a second batch is at most the limit.
+pub spec fn sows_again_at_most(plan: Plan, rate: Rate, limit: Rate) -> Bool {
+  odds = Odds.of(rate)
+  second_batch_weight(plan, odds, 0) * certain
+    <= limit.units * power(odds.germinated + odds.dormant, plan.first)
+}
+
+pub spec fn keeps_second_batch_limit(plan: Plan, request: Request) -> Bool {
+  limit = request.second_batch_limit else return true
+  sows_again_at_most(plan, request.good, limit) and sows_again_at_most(plan, request.poor, limit)
+}
+
 pub spec fn keeps_promise(plan: Plan, request: Request) -> Bool {
   protects_grower(plan, request)
     and protects_buyer(plan, request)
     and fills_whole_trays_on_bench(plan, request)
+    and keeps_second_batch_limit(plan, request)
 }
 
 // Whether a good lot takes no more seeds on average with this plan than with the other.
@@ -125,6 +138,15 @@ pub spec fn seeds_weight(plan: Plan, odds: Odds, from: Int) -> Int {
   odds.exactly(plan.first, from) * sown + seeds_weight(plan, odds, from + 1)
 }
 
+// The weight of the first counts, of `from` or more, that call for a second batch.
+pub spec fn second_batch_weight(plan: Plan, odds: Odds, from: Int) -> Int {
+  decreases plan.first + 1 - from
+
+  if from < 0 or from > plan.first { return 0 }
+  (if plan.after_first(from) == :sow_again { odds.exactly(plan.first, from) } else { 0 })
+    + second_batch_weight(plan, odds, from + 1)
+}
+
 // The lemmas below turn those sums into the tails that the code adds up.
 
 pub proof fn early_passes_are_a_tail(plan: Plan, odds: Odds, from: Int) {
@@ -151,6 +173,16 @@ pub proof fn late_passes_are_a_tail(plan: Plan, odds: Odds, first_count: Size, f
     == odds.at_least(plan.second, max(from, plan.total_to_pass - first_count))
 
   if from <= plan.second { late_passes_are_a_tail(plan, odds, first_count, from + 1) }
+}
+
+pub proof fn second_batch_by_tails(plan: Plan, odds: Odds, from: Int) {
+  require from >= 0
+  decreases plan.first + 1 - from
+  claim second_batch_weight(plan, odds, from)
+    == odds.at_least(plan.first, max(from, plan.fail_below))
+      - odds.at_least(plan.first, max(from, plan.pass_from))
+
+  if from <= plan.first { second_batch_by_tails(plan, odds, from + 1) }
 }
 
 pub proof fn seeds_by_tails(plan: Plan, odds: Odds) {

@@ -13,13 +13,14 @@ pub type Positive = Int where it >= 1, "has to be at least 1"
 
 // Finds the two-stage germination test that uses the fewest seeds on average for a good lot.
 pub data Request {
-  good: Rate,                 // a good lot's germination rate, such as 90
-  poor: Rate,                 // a poor lot's germination rate, such as 80
-  grower_risk: Risk,          // the highest chance you accept of failing a good lot, such as 5
-  buyer_risk: Risk,           // the highest chance you accept of passing a poor lot, such as 10
-  tray: Positive,             // how many seeds fill a tray
-  bench: Positive,            // how many trays the bench holds at once
+  good: Rate,  // a good lot's germination rate, such as 90
+  poor: Rate,  // a poor lot's germination rate, such as 80
+  grower_risk: Risk,  // the highest chance you accept of failing a good lot, such as 5
+  buyer_risk: Risk,  // the highest chance you accept of passing a poor lot, such as 10
+  tray: Positive,  // how many seeds fill a tray
+  bench: Positive,  // how many trays the bench holds at once
   clear_bench: Bool = false,  // you clear the bench between batches, so each has it to itself
+  second_batch_limit: Rate? = none,  // the share of good or poor lots that may need a second batch
 }
   where poor < good, "--poor has to be below --good",
     bench <= Size.max_items() / tray, "--tray times --bench is too many seeds to count"
@@ -31,7 +32,8 @@ pub Request is cli.Cli {
   buyer_risk as "--buyer-risk PERCENT",
   tray as "--tray SEEDS",
   bench as "--bench TRAYS",
-  clear_bench as "--clear-bench"
+  clear_bench as "--clear-bench",
+  second_batch_limit as "--second-batch-limit PERCENT"
 }
 
 pub fn Request.bench_seeds(self) -> Int { @tray * @bench }

@@ -2,7 +2,7 @@
 //
 // Families of plans are taken in order of their cheapest member. If that meets the limits, it's the
 // family's best. Otherwise the family is ruled out, or split in two. A family that costs more
-// than the best plan so far is dropped.
+// than the best plan so far is dropped, and so is one that sows a second batch too often.
 //
 // The proof is that the search always *accounts for* each qualifying plan: either the best so far
 // is no dearer, or the plan is in a family that's waiting.
@@ -17,6 +17,7 @@ import ./perfect_lot { one_stage_is_enough }
 import ./plan { Plan }
 import ./promise { is_cheapest, is_no_dearer, is_smallest_single_stage, keeps_promise }
 import ./request { Request }
+import ./second_batch { sowing_less_keeps_the_limit }
 
 // Returns the smallest single-stage test that meets both limits and fits the bench.
 pub fn best_single_stage(edit estimator: Estimator) -> Plan? {
@@ -199,6 +200,7 @@ fn Search.add(edit self, edit estimator: Estimator, family: Family) {
   claim if succeeds { @has_taken_in(old self, family) }
 
   if @is_too_dear(edit estimator, family) { return }
+  if sows_again_too_often(edit estimator, family) { return }
   least_average = estimator.least_average(family.cheapest_plan(@request.tray))
   @waiting.push(Waiting { family, least_average }, is_cheaper)
 }
@@ -305,6 +307,29 @@ spec fn is_cheapest_in(plan: Plan, family: Family, tray: Int) -> Bool {
     and plan.second == family.second_trays.low * tray
     and plan.fail_below == family.fail_below.high
     and plan.pass_from == family.pass_from.low
+}
+
+// A family's cheapest plan also needs a second batch least often. So if that plan breaks the
+// second-batch limit, they all do.
+fn sows_again_too_often(edit estimator: Estimator, family: Family) -> Bool {
+  spec request = old estimator.request
+  claim estimator.request == request
+  claim if succeeds and result {
+    every other: Plan {
+      if family.has_plan(other, request.tray) { not keeps_promise(other, request) }
+    }
+  }
+
+  cheapest = family.cheapest_plan(estimator.request.tray)
+  if estimator.meets_second_batch_limit(cheapest) { return false }
+
+  prove every other: Plan {
+    if family.has_plan(other, request.tray) { not keeps_promise(other, request) }
+  } by {
+    if keeps_promise(other, request) { sowing_less_keeps_the_limit(cheapest, other, request) }
+  }
+
+  true
 }
 
 // Returns true only if none of the family's plans meets both limits.

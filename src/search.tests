@@ -54,6 +54,17 @@ test "so it is on a bench that's cleared" {
   })
 }
 
+// Limits of 10%, 18% and 50% are exactly the shares of some small plans.
+test "so it is with a second-batch limit" {
+  set_time_limit(120s)
+  (tray, bench, clear_bench) = each((1, 6, false), (2, 4, false), (1, 3, true), (2, 2, true))
+  second_batch_limit = each(0, 10, 18, 50, 100)
+  for_small_requests(tray, bench, unlimited => {
+    small = SmallRequest { ..unlimited, clear_bench, second_batch_limit }
+    expect best_for(small.request()) == small.best_plan()
+  })
+}
+
 type Tenths = Int where 0 <= it <= 10
 type Hundredths = Int where 1 <= it <= 99
 type SmallTray = Int where 1 <= it <= 4
@@ -63,14 +74,17 @@ test "it's the model's for any limits" (
   grower_risk: Hundredths,
   buyer_risk: Hundredths,
   tray: SmallTray,
+  second_batch_limit: Hundredths,
 ) {
   (good, poor) = (max(rates.0, rates.1), min(rates.0, rates.1))
   if good == poor { return }
   small = SmallRequest { good, poor, grower_risk, buyer_risk, tray, bench: 12 / tray }
-  expect best_for(small.request()) == small.best_plan()
-
   cleared = SmallRequest { ..small, bench: 6 / tray, clear_bench: true }
-  expect best_for(cleared.request()) == cleared.best_plan()
+  for unlimited in [small, cleared] {
+    limited = SmallRequest { ..unlimited, second_batch_limit }
+    expect best_for(unlimited.request()) == unlimited.best_plan()
+    expect best_for(limited.request()) == limited.best_plan()
+  }
 }
 
 // Simon (1989) lists 0/9, 2/17 as the two-stage trial that uses the fewest patients, 12.0 on

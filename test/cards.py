@@ -4,7 +4,7 @@ import re
 import subprocess
 from fractions import Fraction
 
-from exact import average, risks, smallest_single_stage
+from exact import average, keeps_second_batch_limit, risks, smallest_single_stage
 
 OPTIONS = ["--good", "--poor", "--grower-risk", "--buyer-risk", "--tray", "--bench"]
 
@@ -13,7 +13,8 @@ def parse(request):
     """Turns the options' values, as in "90 80 5 10 25 8 --clear-bench", into a search's arguments."""
     words = request.split()
     good, poor, *limits = (Fraction(word) / 100 for word in words[:4])
-    return good, poor, limits, int(words[4]), int(words[5]), "--clear-bench" in words
+    share = dict(zip(words, words[1:])).get("--second-batch-limit", 100)
+    return good, poor, limits, int(words[4]), int(words[5]), "--clear-bench" in words, Fraction(share) / 100
 
 
 def read_step(step):
@@ -76,7 +77,7 @@ def read_card(run):
 
 def check(request, best):
     """Expects a card that averages `best` seeds for a good lot, or no card if that's None."""
-    good, poor, limits, tray, bench, clear_bench = parse(request)
+    good, poor, limits, tray, bench, clear_bench, second_batch_limit = parse(request)
     run = run_program(request)
     if best is None:
         assert (run.returncode, run.stdout) == (1, "") and "nothing fits" in run.stderr, run
@@ -88,6 +89,7 @@ def check(request, best):
     at_once = max(plan[:2]) if clear_bench else sum(plan[:2])
     assert plan[0] % tray == plan[1] % tray == 0 and at_once <= tray * bench, run
     assert ("2. Clear the bench. Sow another" in card) == (clear_bench and plan[1] > 0), run
+    assert keeps_second_batch_limit(plan, good, poor, second_batch_limit), run
     assert average(plan, good) == best, (run, float(best))
     trays = re.findall(r"Sow .*\((\d+) tray", card)
     assert [int(count) * tray for count in trays] == [seeds for seeds in plan[:2] if seeds], run

@@ -63,7 +63,11 @@ def meets_limit(plan, rate, limit, is_grower):
     return wrong * limit.denominator <= limit.numerator * everything
 
 
-def try_every_plan(good, poor, limits, tray, bench, clear_bench=False):
+def keeps_second_batch_limit(plan, good, poor, limit):
+    return all(again <= limit * everything for _, again, everything in (figures(plan, good), figures(plan, poor)))
+
+
+def try_every_plan(good, poor, limits, tray, bench, clear_bench, second_batch_limit):
     """Tries every plan. It skips only cuts that break a limit before any second batch is sown."""
     best = None
     for first in range(tray, tray * bench + 1, tray):
@@ -74,6 +78,8 @@ def try_every_plan(good, poor, limits, tray, bench, clear_bench=False):
             for cuts in ((low, high) for low in fail_cuts for high in pass_cuts if low <= high):
                 cost = average((first, second, *cuts, 0), good)
                 if best is not None and cost >= best:
+                    continue
+                if not keeps_second_batch_limit((first, second, *cuts, 0), good, poor, second_batch_limit):
                     continue
                 for mark in range(cuts[0], cuts[1] + second + 1):
                     grower, buyer = risks((first, second, *cuts, mark), good, poor)
@@ -87,11 +93,11 @@ def first_where(values, test):
     return values.start + bisect_left(values, True, key=test)
 
 
-def try_every_pair_of_batches(good, poor, limits, tray, bench, clear_bench=False):
+def try_every_pair_of_batches(good, poor, limits, tray, bench, clear_bench, second_batch_limit):
     """Gives try_every_plan's answer at a lab's sizes.
 
-    It relies only on this: raising a cut or the mark passes fewer lots, and widening the cuts or
-    enlarging a batch sows more seeds.
+    It relies only on this: raising a cut or the mark passes fewer lots, widening the cuts or
+    enlarging a batch sows more seeds, and widening the cuts sows a second batch more often.
     """
     def suits_grower(*plan):
         return meets_limit(plan, good, limits[0], True)
@@ -108,6 +114,8 @@ def try_every_pair_of_batches(good, poor, limits, tray, bench, clear_bench=False
         least_high = first_where(cuts, lambda cut: suits_buyer(first, 0, cut, cut, 0))
         if least_high <= most_low:
             return first
+        if not keeps_second_batch_limit((first, tray, most_low, least_high, 0), good, poor, second_batch_limit):
+            continue
         for second in range(tray, tray * bench - (0 if clear_bench else first) + 1, tray):
             if best is not None and average((first, second, most_low, least_high, 0), good) >= best:
                 break
@@ -119,8 +127,11 @@ def try_every_pair_of_batches(good, poor, limits, tray, bench, clear_bench=False
                     high = first_where(
                         range(least_high, first + 2), lambda cut: suits_buyer(first, second, low, cut, mark)
                     )
-                    if high <= first + 1 and suits_grower(first, second, low, high, mark):
-                        cost = average((first, second, low, high, mark), good)
+                    plan = (first, second, low, high, mark)
+                    if high > first + 1 or not suits_grower(*plan):
+                        continue
+                    if keeps_second_batch_limit(plan, good, poor, second_batch_limit):
+                        cost = average(plan, good)
                         best = cost if best is None else min(best, cost)
     return best
 

@@ -24,6 +24,14 @@ REQUESTS = [
     "90 70 10 10 1 13 --clear-bench",
     "100 90 5 5 4 5 --clear-bench",
     "10 0 5 5 3 6 --clear-bench",
+    "90 80 5 10 25 8 --second-batch-limit 14.6",
+    "90 80 5 10 10 13 --second-batch-limit 30",
+    "20 5 10 10 5 10 --second-batch-limit 12.5",
+    "90 70 10 10 1 25 --second-batch-limit 5",
+    "90 80 5 10 25 3 --clear-bench --second-batch-limit 20",
+    "90 80 5 10 25 3 --clear-bench --second-batch-limit 10",
+    "100 90 5 5 4 5 --clear-bench --second-batch-limit 100",
+    "100 90 5 5 4 5 --clear-bench --second-batch-limit 99.9999",
 ]
 
 for request in REQUESTS:
