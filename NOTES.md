@@ -29,4 +29,6 @@ pass mark on the total.
   them.
 - If the search comes to a batch of more than about 7 billion seeds, where rounding may pass 0.1%,
   it stops with exit code 3.
+- If the probabilities can't be trusted while the ways forward are looked for, a line says so in
+  their place. Nothing fits all the same, so the exit code is 1.
 - A bench of more than 2^48 seeds is refused, so that counts of seeds can't overflow.

@@ -7,6 +7,7 @@ import ./card { batch, card }
 import ./plan { Plan }
 import ./promise { keeps_promise }
 import ./request { Request }
+import ./ways_forward { WaysForward, most_bench_seeds, ways_forward }
 
 const exit_nothing_fits = 1
 const exit_unreliable = 3
@@ -28,5 +29,27 @@ fn report_nothing_fits(request: Request) -> u8 {
   reason = system.unquoted_line(
     "no test of up to {size} with one final pass mark meets both risk limits{also}"
   )
-  io.report(exit_nothing_fits, "seedplan: nothing fits on the bench: {reason}")
+  Log.line("seedplan: nothing fits on the bench: {reason}")
+
+  // That much is settled, so she's told it first, and it stands even if this search fails.
+  ways = ways_forward(request) catch e {
+    return io.report(exit_nothing_fits, "seedplan: can't look for a way forward: {e}")
+  }
+
+  report_ways_forward(ways, request)
+  exit_nothing_fits
+}
+
+fn report_ways_forward(ways: WaysForward, request: Request) {
+  bench = if ways.smallest_bench is some(trays) {
+    "The smallest bench that would do is {batch(trays * request.tray, request)}."
+  } else {
+    "No bench of up to {most_bench_seeds.with_commas()} seeds would do."
+  }
+
+  Log.line(system.unquoted_line(bench))
+  if ways.clearing_helps { Log.line("A test fits this bench with --clear-bench.") }
+  if ways.dropping_limit_helps {
+    Log.line("A test fits this bench without --second-batch-limit.")
+  }
 }

@@ -1,5 +1,7 @@
 // These tests run the real main on a simulated machine.
 import server/scenarios { CommandResult, run_command }
+import ./helpers { usual_request }
+import ./log_factorials { LogFactorials }
 
 fn with_tool(scene: fn()) { scenarios.run(main, autostart: false, scene) }
 
@@ -204,7 +206,9 @@ test "a second-batch limit of 0 leaves only single-stage tests" with scenarios {
 
 test "when nothing fits on the bench, the program says so" with scenarios {
   message = "nothing fits on the bench: no test of up to 100 seeds (4 trays)"
-    + " with one final pass mark meets both risk limits"
+    + " with one final pass mark meets both risk limits\n"
+    + "The smallest bench that would do is 125 seeds (5 trays).\n"
+    + "A test fits this bench with --clear-bench."
   with_tool(() => {
     expect run_command(usual.replace("bench 8", "bench 4"))
       == CommandResult { exit_code: 1, stderr: "seedplan: {message}\n" }
@@ -213,7 +217,8 @@ test "when nothing fits on the bench, the program says so" with scenarios {
 
 test "so it does for a bench that's cleared" with scenarios {
   message = "nothing fits on the bench: no test of up to 50 seeds (2 trays) a batch"
-    + " with one final pass mark meets both risk limits"
+    + " with one final pass mark meets both risk limits\n"
+    + "The smallest bench that would do is 75 seeds (3 trays)."
   with_tool(() => {
     expect run_command(usual.replace("bench 8", "bench 2 --clear-bench"))
       == CommandResult { exit_code: 1, stderr: "seedplan: {message}\n" }
@@ -222,11 +227,49 @@ test "so it does for a bench that's cleared" with scenarios {
 
 test "so it does with a second-batch limit" with scenarios {
   message = "nothing fits on the bench: no test of up to 25 seeds (1 tray) a batch"
-    + " with one final pass mark meets both risk limits and the second-batch limit"
+    + " with one final pass mark meets both risk limits and the second-batch limit\n"
+    + "The smallest bench that would do is 50 seeds (2 trays).\n"
+    + "A test fits this bench without --second-batch-limit."
   with_tool(() => {
     expect run_command("{perfect} --clear-bench --second-batch-limit 99")
       == CommandResult { exit_code: 1, stderr: "seedplan: {message}\n" }
   })
+}
+
+// Expects nothing to fit, and returns the lines that follow the one that says so.
+fn ways_forward_for(command: Str) -> List<Text> {
+  run = run_command(command)
+  expect run.exit_code == 1 and run.stdout == ""
+  run.stderr.lines()[1..].map(line => "{line}")
+}
+
+test "the ways forward come in order" with scenarios {
+  with_tool(() => {
+    close = "--good 90 --poor 85 --grower-risk 5 --buyer-risk 5 --tray 50 --bench 8"
+    expect ways_forward_for(close) == [
+      "The smallest bench that would do is 500 seeds (10 trays).",
+      "A test fits this bench with --clear-bench.",
+    ]
+    limited = usual.replace("25 --bench 8", "20 --bench 6 --second-batch-limit 5")
+    expect ways_forward_for(limited) == [
+      "The smallest bench that would do is 140 seeds (7 trays).",
+      "A test fits this bench with --clear-bench.",
+      "A test fits this bench without --second-batch-limit.",
+    ]
+  })
+}
+
+test "there may be no way forward" with scenarios {
+  with_tool(() => {
+    too_close = "--good 90 --poor 89 --grower-risk 5 --buyer-risk 5 --tray 100 --bench 4"
+    expect ways_forward_for(too_close) == ["No bench of up to 2,000 seeds would do."]
+  })
+}
+
+test "nothing fits even if the search for a way forward fails" {
+  LogFactorials.through.answer_next([0.0])
+  expect report_nothing_fits(Request { ..usual_request, bench: 4 }) == 1
+  expect Log.line.calls.size == 2
 }
 
 test "probabilities that can't be trusted give no card" with scenarios {

@@ -63,6 +63,10 @@ pub spec fn keeps_promise(plan: Plan, request: Request) -> Bool {
     and keeps_second_batch_limit(plan, request)
 }
 
+pub spec fn can_be_met(request: Request) -> Bool {
+  any plan: Plan { keeps_promise(plan, request) }
+}
+
 // Whether a good lot takes no more seeds on average with this plan than with the other.
 pub spec fn is_no_dearer(plan: Plan, other: Plan, request: Request) -> Bool {
   odds = Odds.of(request.good)

@@ -7,7 +7,7 @@ from fractions import Fraction
 from cards import parse, read_card, read_plan, run_program
 from exact import average, risks, try_every_plan
 
-# Over ten times what these requests take. It's time on the processor, so a busy machine can pass.
+# Over five times what these requests take. It's time on the processor, so a busy machine can pass.
 MAX_SECONDS = 3
 
 RATES = "0 0.0001 0.01 0.1 1 10 50 90 99 99.9 99.99 99.999 99.9999 100".split()

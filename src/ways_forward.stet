@@ -1,0 +1,64 @@
+// What the analyst can change when nothing fits. Each way changes one option, and is tried before
+// it's offered.
+import ./advice { advise }
+import ./bisect { last_where }
+import ./promise { can_be_met }
+import ./request { Positive, Request }
+
+// No bench that holds more is tried, since the search could keep her waiting.
+pub const most_bench_seeds = 2_000
+
+pub data WaysForward {
+  smallest_bench: Positive?,  // in trays, or none if it would hold too many seeds
+  clearing_helps: Bool,
+  dropping_limit_helps: Bool,
+}
+
+pub fn ways_forward(request: Request) -> WaysForward {
+  proved require not can_be_met(request)
+  spec is_small = request.tray * request.bench <= 2_000
+  claim if succeeds { is_smallest_bench(result.smallest_bench, request) }
+  claim if succeeds {
+    result.clearing_helps == (is_small and can_be_met(Request { ..request, clear_bench: true }))
+  }
+
+  claim if succeeds {
+    result.dropping_limit_helps
+      == (is_small and can_be_met(Request { ..request, second_batch_limit: none }))
+  }
+
+  may_try = request.bench_seeds() <= most_bench_seeds
+  WaysForward {
+    smallest_bench: smallest_bench(request),
+    clearing_helps: may_try
+      and not request.clear_bench
+      and gives_card(Request { ..request, clear_bench: true }),
+    dropping_limit_helps: may_try
+      and request.second_batch_limit is not none
+      and gives_card(Request { ..request, second_batch_limit: none }),
+  }
+}
+
+// Of the benches of up to 2,000 seeds, this one and the larger ones will do, and no others.
+spec fn is_smallest_bench(found: Positive?, request: Request) -> Bool {
+  (if found is some(smallest) { smallest * request.tray <= 2_000 } else { true })
+    and every bench in 1..=2_000 / request.tray {
+      can_be_met(Request { ..request, bench }) == (found is some(smallest) and smallest <= bench)
+    }
+}
+
+// A plan that fits a bench fits any larger one, so bisection finds the edge.
+fn smallest_bench(request: Request) -> Positive? {
+  proved require not can_be_met(request)
+  claim if succeeds { is_smallest_bench(result, request) }
+
+  most = most_bench_seeds / request.tray
+  if request.bench >= most or not gives_card(Request { ..request, bench: most }) { return none }
+  last_where(request.bench, most - 1, bench => not gives_card(Request { ..request, bench })) + 1
+}
+
+fn gives_card(request: Request) -> Bool {
+  claim if succeeds { result == can_be_met(request) }
+
+  advise(request) is not none
+}

@@ -1,0 +1,67 @@
+import ./helpers { usual_request }
+import ./log_factorials { LogFactorials }
+import ./model { SmallRequest }
+
+fn SmallRequest.has_plan(self) -> Bool { @best_plan() is not none }
+
+type Tenths = Int where 0 <= it <= 10
+type Hundredths = Int where 1 <= it <= 99
+type Few = Int where 1 <= it <= 2
+
+test "the ways forward are the model's, as far as it reaches" (
+  rates: (Tenths, Tenths),
+  risks: (Hundredths, Hundredths),
+  tray: Few,
+  bench: Few,
+  clear_bench: Bool,
+  second_batch_limit: Hundredths?,
+) {
+  (good, poor) = (max(rates.0, rates.1), min(rates.0, rates.1))
+  if good == poor { return }
+  (grower_risk, buyer_risk) = risks
+  small = SmallRequest {
+    good,
+    poor,
+    grower_risk,
+    buyer_risk,
+    tray,
+    bench,
+    clear_bench,
+    second_batch_limit,
+  }
+
+  if small.has_plan() { return }
+
+  ways = ways_forward(small.request())
+  expect ways.clearing_helps == SmallRequest { ..small, clear_bench: true }.has_plan()
+  expect ways.dropping_limit_helps == SmallRequest { ..small, second_batch_limit: none }.has_plan()
+  for trays in 1..=6 / tray {
+    will_do = ways.smallest_bench is some(smallest) and smallest <= trays
+    expect will_do == SmallRequest { ..small, bench: trays }.has_plan()
+  }
+}
+
+// A poor lot is perfect too often until there are 2,000 seeds, or with the lower limit 2,001.
+const perfect = Request { ..usual_request, good: 100, poor: 99.9, buyer_risk: 13.52, tray: 1 }
+const just_too_strict = Request { ..perfect, buyer_risk: 13.51 }
+
+test "the smallest bench may hold 2,000 seeds, and no more" {
+  expect ways_forward(perfect).smallest_bench == 2_000
+  expect ways_forward(Request { ..perfect, tray: 1_000, bench: 1 }).smallest_bench == 2
+  expect ways_forward(Request { ..perfect, tray: each(3, 1_999), bench: 1 }).smallest_bench is none
+  expect ways_forward(Request { ..just_too_strict, bench: each(8, 2_000) }).smallest_bench is none
+}
+
+test "the other ways are tried on a bench of 2,000 seeds, and no more" {
+  (tray, is_tried) = each((2_000, true), (2_001, false))
+  request = Request { ..perfect, buyer_risk: 5, tray, bench: 1 }
+  expect ways_forward(request)
+    == WaysForward { smallest_bench: none, clearing_helps: is_tried, dropping_limit_helps: false }
+  expect ways_forward(Request { ..request, clear_bench: true, second_batch_limit: 99 })
+    == WaysForward { smallest_bench: none, clearing_helps: false, dropping_limit_helps: is_tried }
+}
+
+test "no way is offered from probabilities that don't sum to one" {
+  LogFactorials.through.answer_next([0.0])
+  expect ways_forward(Request { ..usual_request, bench: 4 }) fails :wrong_sum(_, _)
+}
