@@ -18,11 +18,7 @@ pub proof fn one_stage_is_enough(smallest: Plan?, other: Plan, request: Request)
   (good, poor) = (Odds.of(request.good), Odds.of(request.poor))
   all_seeds = other.first + other.second
   seeds = if other.pass_from <= other.first { other.first } else { all_seeds }
-  mul_monotonic(
-    other.first / request.tray + other.second / request.tray,
-    request.bench,
-    request.tray,
-  )
+  whole_trays_add_up(other.first, other.second, request.tray)
   single = Plan.single_stage(seeds, seeds)
 
   limits_by_walk(other, request, all_seeds)
@@ -32,7 +28,8 @@ pub proof fn one_stage_is_enough(smallest: Plan?, other: Plan, request: Request)
   passing_only_perfect_is_strictest(start(single), start(other), poor, all_seeds)
 
   // If that doesn't fit the bench, it's larger than any single-stage test that does.
-  prove keeps_promise(single, request) or (request.clear_bench and seeds > request.bench_seeds())
+  prove keeps_promise(single, request)
+    or (request.clear_bench and seeds / request.tray > request.bench)
 
   if smallest is some(plan) {
     if seeds == other.first {
@@ -50,6 +47,11 @@ pub proof fn one_stage_is_enough(smallest: Plan?, other: Plan, request: Request)
       bounds_put_in_order(plan, other, request, plan.first * one, seeds * one)
     }
   }
+}
+
+proof fn whole_trays_add_up(first: Size, second: Size, tray: Int) {
+  require tray > 0, first % tray == 0, second % tray == 0
+  claim (first + second) % tray == 0 and (first + second) / tray == first / tray + second / tray
 }
 
 // Whether the lot is sure to pass once this many more seeds have all germinated.
