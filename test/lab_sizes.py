@@ -4,10 +4,12 @@
 They have 200 to 800 seeds in trays of 25, 50 or 100, and rates that are 5 points apart. At the lower
 rates, the program cuts unlikely counts off both ends of its distributions.
 
-The gate tries every fifth combination. slow/lab_sizes.sh passes --all, to try each.
+The gate tries every fifth combination, and some on small benches with --clear-bench or a
+second-batch limit. slow/lab_sizes.sh passes --all, to try each.
 """
 import sys
-from itertools import product
+from itertools import cycle, product
+from math import prod
 
 from cards import check, parse
 from exact import try_every_pair_of_batches
@@ -26,6 +28,10 @@ EDGES = [
     "92.5 87.5 2.5 7.5 50 16",
     "60 55 5 5 100 14",
 ]
+OPTIONS = ["--clear-bench", "--second-batch-limit 15", "--clear-bench --second-batch-limit 32.5"]
+WITH_OPTIONS = [f"{request} {options}" for request, options in zip(COMBINATIONS, cycle(OPTIONS))]
+ON_SMALL_BENCHES = [request for request in WITH_OPTIONS if prod(parse(request)[3:5]) <= 400]
 
-for request in (COMBINATIONS if "--all" in sys.argv else COMBINATIONS[::5]) + EDGES:
+requests = COMBINATIONS + WITH_OPTIONS if "--all" in sys.argv else COMBINATIONS[::5] + ON_SMALL_BENCHES[::5]
+for request in requests + EDGES:
     check(request, try_every_pair_of_batches(*parse(request)))

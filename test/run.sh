@@ -40,3 +40,8 @@ code=0
 plan 90 85 5 5 1 470 2> err || code=$?
 test "$code" = 1
 grep -qF 'nothing fits on the bench' err
+grep -qF 'The smallest bench that would do is 472 seeds (472 trays).' err
+plan 90 85 5 5 1 472
+code=0
+plan 90 85 5 5 1 471 2> err || code=$?
+test "$code" = 1

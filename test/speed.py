@@ -28,6 +28,12 @@ def quick_plan(request):
     return read_plan(read_card(run))
 
 
+def draw_options(draws):
+    """Returns --clear-bench, a second-batch limit or both."""
+    limit = f"--second-batch-limit {draws.choice(['0', '100', *LIMITS])}"
+    return draws.choice(["--clear-bench", limit, f"--clear-bench {limit}"])
+
+
 def draw_rates(draws):
     """Returns a good rate and a poor one. Half of the time, they're neighbors in RATES."""
     good = draws.randrange(1, len(RATES))
@@ -59,6 +65,22 @@ for _ in range(600):
     best = try_every_plan(*small)
     if best is not None:
         assert average(quick_plan(f"{request} {10**12}"), small[0]) <= best, request
+
+# So it is with a second-batch limit, or a bench that's cleared.
+for _ in range(200):
+    rates = draw_rates(draws)
+    request, options = " ".join([*rates, *draw_limits(draws, rates), "1"]), draw_options(draws)
+    small = parse(f"{request} 4 {options}")
+    best = try_every_plan(*small)
+    if best is not None:
+        assert average(quick_plan(f"{request} {10**12} {options}"), small[0]) <= best, (request, options)
+
+# With trays of 25, the ways forward are quick, even where they take thousands of seeds to find.
+for _ in range(200):
+    good = draws.choice([5, 20, 50, 70, 90, 95, 100])
+    rates = f"{good} {good - draws.randint(5, 45) / 10:.1f}"
+    limits = " ".join(draws.choices(["0.1", "1", "5", "10", "50"], k=2))
+    quick_plan(f"{rates} {limits} 25 {draws.randint(1, 80)} {draws.choice(['', draw_options(draws)])}")
 
 # A test that tossed a coin could meet these limits with far fewer seeds than any plan.
 assert quick_plan("99.99 99.9 75 10 1 3000") == (1119, 1183, 1119, 1120, 2302)
