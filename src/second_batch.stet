@@ -35,6 +35,7 @@ pub proof fn sowing_less_keeps_the_limit(plan: Plan, other: Plan, request: Reque
   require sows_as_much(other, plan), keeps_second_batch_limit(other, request)
   claim keeps_second_batch_limit(plan, request)
 
+  // The prover can do without the second step, but the limit is on both kinds of lot.
   sowing_less_is_rarer(plan, other, Odds.of(request.good))
   sowing_less_is_rarer(plan, other, Odds.of(request.poor))
 }
@@ -43,8 +44,6 @@ proof fn sowing_less_is_rarer(plan: Plan, other: Plan, odds: Odds) {
   require sows_as_much(other, plan)
   claim promise.second_batch_weight(plan, odds, 0) <= promise.second_batch_weight(other, odds, 0)
 
-  second_batch_by_tails(plan, odds, 0)
-  second_batch_by_tails(other, odds, 0)
   tails_shrink(odds, plan.first, other.fail_below, plan.fail_below)
   tails_shrink(odds, plan.first, plan.pass_from, other.pass_from)
 }

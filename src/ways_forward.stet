@@ -2,7 +2,6 @@
 // it's offered.
 import ./advice { advise }
 import ./bisect { last_where }
-import ./plan { Plan }
 import ./promise { can_be_met, keeps_promise }
 import ./request { Positive, Request }
 
@@ -54,10 +53,7 @@ fn smallest_bench(request: Request) -> Positive? {
   claim if succeeds { is_smallest_bench(result, request) }
 
   most = most_bench_seeds / request.tray
-  if request.bench >= most or not gives_card(Request { ..request, bench: most }) {
-    proof smaller_benches_fail_too(request, max(request.bench, most))
-    return none
-  }
+  if request.bench >= most or not gives_card(Request { ..request, bench: most }) { return none }
 
   too_small =
     last_where(request.bench, most - 1, bench => not gives_card(Request { ..request, bench }))
@@ -69,27 +65,12 @@ fn smallest_bench(request: Request) -> Positive? {
 proof fn smaller_benches_fail_too(request: Request, too_small: Positive) {
   require too_small <= Size.max_items() / request.tray
   require not can_be_met(Request { ..request, bench: too_small })
-  claim every bench in 1..=too_small { not can_be_met(Request { ..request, bench }) } by {
-    more_room_loses_no_plan(Request { ..request, bench }, too_small)
-  }
+  claim every bench in 1..=too_small { not can_be_met(Request { ..request, bench }) }
 }
 
 proof fn larger_benches_do_too(request: Request, enough: Positive) {
   require enough <= 2_000 / request.tray, can_be_met(Request { ..request, bench: enough })
-  claim every bench in enough..=2_000 / request.tray {
-    can_be_met(Request { ..request, bench })
-  } by {
-    more_room_loses_no_plan(Request { ..request, bench: enough }, bench)
-  }
-}
-
-proof fn more_room_loses_no_plan(request: Request, bench: Positive) {
-  require request.bench <= bench <= Size.max_items() / request.tray
-  claim if can_be_met(request) { can_be_met(Request { ..request, bench }) }
-
-  prove every plan: Plan {
-    if keeps_promise(plan, request) { keeps_promise(plan, Request { ..request, bench }) }
-  }
+  claim every bench in enough..=2_000 / request.tray { can_be_met(Request { ..request, bench }) }
 }
 
 fn gives_card(request: Request) -> Bool {
