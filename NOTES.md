@@ -21,6 +21,7 @@ pass mark on the total.
 
 ## Other rules
 - A risk, or a share of lots that need a second batch, that's exactly at its limit meets it.
+- A second-batch limit is read by its value, as the other percentages are. So 20.00000 is 20.
 - A risk limit has to be above 0% and below 100%. A rate may be 0% or 100%.
 - The card rounds risks up, so that none looks smaller than it is.
 - The card rounds the share of lots that need a second batch to the nearest 0.1%. So a share of
