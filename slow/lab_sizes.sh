@@ -1,5 +1,5 @@
 #!/bin/sh
-# Tries all of test/lab_sizes.py's requests, which takes a few minutes. Run `stet build` first.
+# Tries all of test/lab_sizes.py's requests, which takes about ten minutes. Run `stet build` first.
 set -eu
 
 top=$(dirname "$0")/..
