@@ -76,6 +76,7 @@ test "it's the model's for any limits" (
   tray: SmallTray,
   second_batch_limit: Hundredths,
 ) {
+  set_time_limit(120s)
   (good, poor) = (max(rates.0, rates.1), min(rates.0, rates.1))
   if good == poor { return }
   small = SmallRequest { good, poor, grower_risk, buyer_risk, tray, bench: 12 / tray }

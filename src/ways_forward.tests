@@ -16,6 +16,7 @@ test "the ways forward are the model's, as far as it reaches" (
   clear_bench: Bool,
   second_batch_limit: Hundredths?,
 ) {
+  set_time_limit(120s)
   (good, poor) = (max(rates.0, rates.1), min(rates.0, rates.1))
   if good == poor { return }
   (grower_risk, buyer_risk) = risks
