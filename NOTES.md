@@ -1,7 +1,14 @@
 # Notes
 
 ## Open questions about the spec
-None.
+**What should `--percent` show where one percentage would have two instructions?** Above 100 seeds,
+two counts can round to the same percentage. With
+`--good 99 --poor 94 --grower-risk 5 --buyer-risk 5 --tray 25 --bench 8`, a total of 195 of 200 fails
+and 196 passes, and both are 98%. The ticket's rows, "0% to 98%" and "98% to 100%", would break rule
+7. Giving 98% to either row would change the plan and its risks. So for now, that step keeps its
+counts. It's common: 99 of 128 cards of a lab's usual size, with rates 5 points apart, have such a
+step. The other ways are to ask for the count only at the shared percentage, or to search only plans
+that whole percentages can express, which can cost seeds.
 
 ## Rules that must always hold
 A *plan* fills whole trays, and has two cuts on the first count, one size of second batch and one
@@ -16,8 +23,10 @@ pass mark on the total.
 5. I'm told that nothing fits when, and only when, nothing does.
 6. Every way forward is true: if I follow it I get a card, and with one tray less than the smallest
    bench I don't.
-7. Whatever I count, the card gives me exactly one instruction, and it's the plan's.
+7. Whatever I count, the card gives me exactly one instruction, and it's the plan's. That holds when
+   I look it up as a percentage, too.
 8. No card is printed from probabilities that don't sum to one within rounding.
+9. With `--percent` I get the same plan, with the same risks and averages, as without it.
 
 ## Other rules
 - A risk, or a share of lots that need a second batch, that's exactly at its limit meets it.
@@ -26,6 +35,8 @@ pass mark on the total.
 - The card rounds risks up, so that none looks smaller than it is.
 - The card rounds the share of lots that need a second batch to the nearest 0.1%. So a share of
   37.455% keeps a limit of 37.46%, and is shown as 37.5%.
+- With `--percent`, a step keeps its counts just when two of its rows would share a percentage. A
+  line above its rows says so, in place of "Take it as a percentage". Each step is judged by itself.
 - A test always sows at least one tray, even if the limits are so loose that a guess would meet
   them.
 - If the search comes to a batch of more than about 7 billion seeds, where rounding may pass 0.1%,
