@@ -4,7 +4,7 @@ import ./advice { Advice }
 import ./exact
 import ./plan { Instruction, Plan }
 import ./request { Party, Percent, Request }
-import ./rows { Row, first_rows, second_rows }
+import ./rows { Row, first_rows, in_percent, second_rows }
 
 pub fn card(advice: Advice) -> Text {
   (plan, request) = (advice.plan, advice.request)
@@ -21,13 +21,13 @@ fn heading(request: Request) -> Text {
 
 fn first_step(plan: Plan, request: Request) -> Text {
   "1. Sow {batch(plan.first, request)}. Count the seeds that germinate.\n"
-    + instructions(first_rows(plan))
+    + instructions(first_rows(plan), plan.first, request)
 }
 
 fn second_step(plan: Plan, request: Request) -> Text {
   clear = if request.clear_bench { "Clear the bench. " } else { "" }
   "2. {clear}Sow another {batch(plan.second, request)}. Add its count to the first.\n"
-    + instructions(second_rows(plan))
+    + instructions(second_rows(plan), plan.most_seeds(), request)
 }
 
 table wording(instruction: Instruction) -> Str {
@@ -36,14 +36,27 @@ table wording(instruction: Instruction) -> Str {
   :pass_lot  => "PASS the lot"
 }
 
-fn instructions(rows: [Row]) -> Text {
-  lines: List<List<Text>> = rows.map(row => ["   ", counts(row), wording(row.instruction)])
+fn instructions(rows: [Row], seeds_so_far: Int, request: Request) -> Text {
+  if not request.percent { return line_up(rows, unit: "") }
+
+  seeds = seeds_so_far.with_noun("seed", "seeds")
+  if in_percent(rows, seeds_so_far) is some(rounded) {
+    "   Take it as a percentage of {seeds}, to the nearest whole number (halves go up).\n"
+      + line_up(rounded, unit: "%")
+  } else {
+    "   Use the count itself here: a whole percentage of {seeds} could fall in two rows.\n"
+      + line_up(rows, unit: "")
+  }
+}
+
+fn line_up(rows: [Row], unit: Str) -> Text {
+  lines: List<List<Text>> = rows.map(row => ["   ", ends(row, unit), wording(row.instruction)])
   unicode.format_table(lines, [:left, :right])
 }
 
-fn counts(row: Row) -> Text {
-  if row.lowest == row.highest { return row.lowest.with_commas() }
-  "{row.lowest.with_commas()} to {row.highest.with_commas()}"
+fn ends(row: Row, unit: Str) -> Text {
+  if row.lowest == row.highest { return "{row.lowest.with_commas()}{unit}" }
+  "{row.lowest.with_commas()}{unit} to {row.highest.with_commas()}{unit}"
 }
 
 table mistake(party: Party) -> Str {

@@ -204,6 +204,218 @@ test "a second-batch limit of 0 leaves only single-stage tests" with scenarios {
   })
 }
 
+const percent_card = """
+  GERMINATION TEST: good lot 90%, poor lot 80%
+
+  1. Sow 50 seeds (2 trays). Count the seeds that germinate.
+     Take it as a percentage of 50 seeds, to the nearest whole number (halves go up).
+         0% to 78%  FAIL the lot
+        80% to 88%  SOW a second batch (step 2)
+       90% to 100%  PASS the lot
+
+  2. Sow another 75 seeds (3 trays). Add its count to the first.
+     Take it as a percentage of 125 seeds, to the nearest whole number (halves go up).
+         0% to 85%  FAIL the lot
+       86% to 100%  PASS the lot
+
+  Grower's risk (a good lot fails)  4.2349%  limit 5%
+  Buyer's risk (a poor lot passes)  9.5929%  limit 10%
+
+  On average  Seeds  Trays   Second batch
+  Good lot     78.1   3.12  37.5% of lots
+  Poor lot     90.2   3.61  53.6% of lots
+
+  A single-stage test takes 125 seeds (5 trays), and passes at 107 or more.
+  For a good lot, this plan saves 46.9 seeds on average (37.5%).
+
+  """
+
+test "--percent shows the rows in whole percent" with scenarios {
+  with_tool(() => {
+    expect run_command("{usual} --percent") == CommandResult { stdout: percent_card }
+  })
+}
+
+const single_stage_percent_card = """
+  GERMINATION TEST: good lot 90%, poor lot 80%
+
+  1. Sow 125 seeds (5 trays). Count the seeds that germinate.
+     Take it as a percentage of 125 seeds, to the nearest whole number (halves go up).
+         0% to 85%  FAIL the lot
+       86% to 100%  PASS the lot
+
+  Grower's risk (a good lot fails)  4.2782%  limit 5%
+  Buyer's risk (a poor lot passes)  6.9022%  limit 10%
+  Second-batch limit: 0% of good lots, and of poor lots.
+
+  This is a single-stage test.
+  No two-stage test with one final pass mark fits, keeps the second-batch limit and uses fewer seeds.
+
+  """
+
+test "so it does on a single-stage card" with scenarios {
+  with_tool(() => {
+    expect run_command("{usual} --second-batch-limit 0 --percent")
+      == CommandResult { stdout: single_stage_percent_card }
+  })
+}
+
+const perfect_percent_card = """
+  GERMINATION TEST: good lot 100%, poor lot 90%
+
+  1. Sow 25 seeds (1 tray). Count the seeds that germinate.
+     Take it as a percentage of 25 seeds, to the nearest whole number (halves go up).
+       0% to 96%  FAIL the lot
+            100%  SOW a second batch (step 2)
+
+  2. Clear the bench. Sow another 25 seeds (1 tray). Add its count to the first.
+     Take it as a percentage of 50 seeds, to the nearest whole number (halves go up).
+       0% to 98%  FAIL the lot
+            100%  PASS the lot
+
+  Grower's risk (a good lot fails)  0.0000%  limit 5%
+  Buyer's risk (a poor lot passes)  0.5154%  limit 1%
+
+  On average  Seeds  Trays    Second batch
+  Good lot     50.0   2.00  100.0% of lots
+  Poor lot     26.8   1.07    7.2% of lots
+
+  No single-stage test fits on this bench.
+
+  """
+
+test "a row whose ends are the same shows its percentage once" with scenarios {
+  with_tool(() => {
+    expect run_command("{perfect} --clear-bench --percent")
+      == CommandResult { stdout: perfect_percent_card }
+  })
+}
+
+const eighths = "--good 90 --poor 50 --grower-risk 5 --buyer-risk 10 --tray 8 --bench 4"
+
+const eighths_card = """
+  GERMINATION TEST: good lot 90%, poor lot 50%
+
+  1. Sow 8 seeds (1 tray). Count the seeds that germinate.
+     Take it as a percentage of 8 seeds, to the nearest whole number (halves go up).
+         0% to 63%  FAIL the lot
+               75%  SOW a second batch (step 2)
+       88% to 100%  PASS the lot
+
+  2. Sow another 8 seeds (1 tray). Add its count to the first.
+     Take it as a percentage of 16 seeds, to the nearest whole number (halves go up).
+         0% to 69%  FAIL the lot
+       75% to 100%  PASS the lot
+
+  Grower's risk (a good lot fails)  4.3760%  limit 5%
+  Buyer's risk (a poor lot passes)  5.0965%  limit 10%
+
+  On average  Seeds  Trays   Second batch
+  Good lot      9.2   1.15  14.9% of lots
+  Poor lot      8.9   1.11  10.9% of lots
+
+  A single-stage test takes 16 seeds (2 trays), and passes at 12 or more.
+  For a good lot, this plan saves 6.8 seeds on average (42.6%).
+
+  """
+
+test "half a percent goes up" with scenarios {
+  with_tool(() => {
+    expect run_command("{eighths} --percent") == CommandResult { stdout: eighths_card }
+  })
+}
+
+const high_rates = "--good 95 --poor 85 --grower-risk 5 --buyer-risk 10 --tray 25 --bench 4"
+
+const limited_percent_card = """
+  GERMINATION TEST: good lot 95%, poor lot 85%
+
+  1. Sow 50 seeds (2 trays). Count the seeds that germinate.
+     Take it as a percentage of 50 seeds, to the nearest whole number (halves go up).
+         0% to 88%  FAIL the lot
+        90% to 92%  SOW a second batch (step 2)
+       94% to 100%  PASS the lot
+
+  2. Sow another 50 seeds (2 trays). Add its count to the first.
+     Take it as a percentage of 100 seeds, to the nearest whole number (halves go up).
+         0% to 90%  FAIL the lot
+       91% to 100%  PASS the lot
+
+  Grower's risk (a good lot fails)  4.9735%  limit 5%
+  Buyer's risk (a poor lot passes)  7.2560%  limit 10%
+  Second-batch limit: 40% of good lots, and of poor lots.
+
+  On average  Seeds  Trays   Second batch
+  Good lot     60.1   2.40  20.2% of lots
+  Poor lot     58.7   2.35  17.3% of lots
+
+  A single-stage test takes 100 seeds (4 trays), and passes at 91 or more.
+  For a good lot, this plan saves 39.9 seeds on average (39.9%).
+
+  """
+
+test "--percent works with a second-batch limit" with scenarios {
+  with_tool(() => {
+    expect run_command("{high_rates} --second-batch-limit 40 --percent")
+      == CommandResult { stdout: limited_percent_card }
+  })
+}
+
+const large_tray_card = """
+  GERMINATION TEST: good lot 90%, poor lot 80%
+
+  1. Sow 400 seeds (1 tray). Count the seeds that germinate.
+     Take it as a percentage of 400 seeds, to the nearest whole number (halves go up).
+         0% to 87%  FAIL the lot
+       88% to 100%  PASS the lot
+
+  Grower's risk (a good lot fails)  4.3645%  limit 5%
+  Buyer's risk (a poor lot passes)  0.0052%  limit 10%
+
+  This is a single-stage test.
+  No two-stage test with one final pass mark fits and uses fewer seeds.
+
+  """
+
+test "more than 100 seeds are in percent too, if the rows stay apart" with scenarios {
+  with_tool(() => {
+    expect run_command(usual.replace("25 --bench 8", "400 --bench 1 --percent"))
+      == CommandResult { stdout: large_tray_card }
+  })
+}
+
+const steps_with_shared_percentage = """
+  1. Sow 50 seeds (2 trays). Count the seeds that germinate.
+     Take it as a percentage of 50 seeds, to the nearest whole number (halves go up).
+        0% to 94%  FAIL the lot
+       96% to 98%  SOW a second batch (step 2)
+             100%  PASS the lot
+
+  2. Sow another 150 seeds (6 trays). Add its count to the first.
+     Use the count itself here: a whole percentage of 200 seeds could fall in two rows.
+         0 to 195  FAIL the lot
+       196 to 200  PASS the lot
+  """
+
+test "a step keeps its counts if 98% would both fail and pass" with scenarios {
+  with_tool(() => {
+    run = run_command(
+      "--good 99 --poor 94 --grower-risk 5 --buyer-risk 5 --tray 25 --bench 8 --percent"
+    )
+    expect run.exit_code == 0 and run.stderr == ""
+    expect run.stdout.contains("\n\n{steps_with_shared_percentage}\n\n")
+  })
+}
+
+test "--percent makes no difference when nothing fits" with scenarios {
+  with_tool(() => {
+    close = "--good 90 --poor 85 --grower-risk 5 --buyer-risk 5 --tray 50 --bench 8"
+    run = run_command("{close} --percent")
+    expect run.exit_code == 1 and run.stdout == "" and run.stderr.contains("500 seeds")
+    expect run == run_command(close)
+  })
+}
+
 test "when nothing fits on the bench, the program says so" with scenarios {
   message = "nothing fits on the bench: no test of up to 100 seeds (4 trays)"
     + " with one final pass mark meets both risk limits\n"
@@ -298,6 +510,7 @@ test "a request that makes no sense is refused" with scenarios {
     expect_refusal("tray 25", "tray 0", "--tray: has to be at least 1")
     expect_refusal("bench 8", "bench 0", "--bench: has to be at least 1")
     expect_refusal(" --bench 8", "", "--bench is needed")
+    expect_refusal("bench 8", "bench 8 --percent=5", "--percent doesn't take a value")
     expect_refusal(
       "bench 8",
       "bench {Int.max_value()}",

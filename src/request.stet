@@ -21,6 +21,7 @@ pub data Request {
   bench: Positive,  // how many trays the bench holds at once
   clear_bench: Bool = false,  // you clear the bench between batches, so each has it to itself
   second_batch_limit: Rate? = none,  // the share of good or poor lots that may need a second batch
+  percent: Bool = false,  // show a step's rows in whole percent, unless two of them would overlap
 }
   where poor < good, "--poor has to be below --good",
     bench <= Size.max_items() / tray, "--tray times --bench is too many seeds to count"
@@ -33,7 +34,8 @@ pub Request is cli.Cli {
   tray as "--tray SEEDS",
   bench as "--bench TRAYS",
   clear_bench as "--clear-bench",
-  second_batch_limit as "--second-batch-limit PERCENT"
+  second_batch_limit as "--second-batch-limit PERCENT",
+  percent as "--percent"
 }
 
 pub fn Request.bench_seeds(self) -> Int { @tray * @bench }

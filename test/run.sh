@@ -16,6 +16,7 @@ expect_text() {
 expect_text '--grower-risk PERCENT'
 expect_text '--clear-bench'
 expect_text '--second-batch-limit PERCENT'
+expect_text '--percent'
 
 # Ten thousand seeds, chosen one at a time, on a bench with no end.
 plan 90 89 5 5 1 1000000000000
