@@ -92,6 +92,70 @@ test "so they do around every edge, with thousands or millions of seeds" (draw: 
   }
 }
 
+const percent_request = Request { ..usual_request, percent: true }
+
+// Expects a step that's printed with --percent to give each count the instruction that it has
+// without, and to keep its counts only if one percentage would need two instructions.
+fn expect_same_instructions(plain: Str, shown: Str, seeds: Int) {
+  by_count = read_step(plain)
+  verbs = List.filled_by(seeds + 1, count => by_count.look_up(count))
+  percents = List.filled_by(seeds + 1, count => worksheet_percent(count, seeds))
+  var is_shared = false
+  for count in 1..=seeds {
+    if percents[count - 1] == percents[count] and verbs[count - 1] != verbs[count] {
+      is_shared = true
+    }
+  }
+
+  (note, sown) = (shown.lines()[1], seeds.with_noun("seed", "seeds"))
+  without_note = shown.replace("{note}\n", "")
+  if is_shared {
+    expect note.starts_with("   Use the count itself here") and without_note == plain
+    return
+  }
+
+  expect note.starts_with("   Take it as a percentage of {sown}, ")
+  by_percent = read_step(without_note.replace("%", ""))
+  for count in 0..=seeds { expect by_percent.look_up(percents[count]) == verbs[count] }
+}
+
+fn worksheet_percent(count: Int, seeds: Int) -> Int {
+  (F64(100 * count) / F64(seeds)).round().to_int() else panic("a percentage")
+}
+
+fn expect_same_steps(plan: Plan) {
+  expect_same_instructions(
+    first_step(plan, usual_request),
+    first_step(plan, percent_request),
+    plan.first,
+  )
+  expect_same_instructions(
+    second_step(plan, usual_request),
+    second_step(plan, percent_request),
+    plan.first + plan.second,
+  )
+}
+
+test "--percent changes no count's instruction" (draw: Draw) { expect_same_steps(draw.plan(250)) }
+
+test "nor does it wherever a narrow row lies, on either side of 100 seeds" {
+  (first, width) = (each(1, 8, 100, 101, 200), each(1, 2))
+  for cut in 0..=first + 1 - width {
+    expect_same_steps(Plan {
+      first,
+      second: 1,
+      fail_below: cut,
+      pass_from: cut + width,
+      total_to_pass: cut,
+    })
+  }
+}
+
+test "the seeds that a percentage is of are written as elsewhere" {
+  expect first_step(Plan.single_stage(1, 1), percent_request).contains(" of 1 seed, ")
+  expect first_step(Plan.single_stage(1_600, 1_400), percent_request).contains(" of 1,600 seeds, ")
+}
+
 test "two stages may fit where one doesn't" {
   request = Request { ..usual_request, tray: 1, bench: 107 }
   advice = advise(request) else panic("a plan fits")

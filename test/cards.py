@@ -3,6 +3,8 @@ import os
 import re
 import subprocess
 from fractions import Fraction
+from itertools import combinations
+from math import floor
 
 from exact import average, keeps_second_batch_limit, risks, smallest_single_stage
 
@@ -64,6 +66,35 @@ def check_savings(card, plan, request):
     check_figures(r"saves (\S+) seeds on average \((\S+)%", card, saved, 100 * saved / seeds)
 
 
+def check_step_in_percent(plain, shown, seeds):
+    """Expects the same rows in percent, or in counts if a percentage would have two instructions."""
+    percents = {}
+    for count, word in enumerate(read_step(plain)[1]):
+        percents.setdefault(word, set()).add(floor(Fraction(100 * count, seeds) + Fraction(1, 2)))
+    heading, note, *rows = shown.splitlines()
+    if any(one & other for one, other in combinations(percents.values(), 2)):
+        assert note.startswith("   Use the count itself") and [heading, *rows] == plain.splitlines(), shown
+        return
+
+    assert heading == plain.splitlines()[0] and f"Take it as a percentage of {seeds} seed" in note, shown
+    for row, (word, expected) in zip(rows, percents.items(), strict=True):
+        low, high = re.match(rf" +(\d+)%(?: to (\d+)%)?  {word}", row).groups()
+        assert (int(low), int(high or low)) == (min(expected), max(expected)), shown
+
+
+def check_in_percent(request, card):
+    """Expects --percent to change how the card's steps are shown, and nothing else."""
+    run = run_program(f"{request} --percent")
+    assert (run.returncode, run.stderr) == (0, ""), run
+    seeds = 0
+    for plain, shown in zip(card.split("\n\n"), read_card(run).split("\n\n"), strict=True):
+        if re.match(r"\d\. ", plain):
+            seeds += read_step(plain)[0]
+            check_step_in_percent(plain, shown, seeds)
+        else:
+            assert shown == plain, run
+
+
 def run_program(request, **options):
     words = request.split()
     arguments = [part for pair in zip(OPTIONS, words) for part in pair] + words[len(OPTIONS) :]
@@ -97,3 +128,4 @@ def check(request, best):
     for risk, figure, limit in zip(risks(plan, good, poor), shown, limits, strict=True):
         assert figure - Fraction(1, 10**6) < risk <= figure <= limit, run
     check_savings(card, plan, parse(request))
+    check_in_percent(request, card)
