@@ -36,6 +36,11 @@ plan 100 99.99 5 5 1 20000 --clear-bench
 expect_text '1. Sow 20,000 seeds'
 expect_text '2. Clear the bench. Sow another 9,956 seeds'
 
+# One dead seed fails this lot, though the count still rounds to 100%.
+plan 100 99.99 5 5 1 20000 --clear-bench --percent
+expect_text 'Use the count itself here: a whole percentage of 20,000 seeds'
+expect_text '0 to 29,955  FAIL the lot'
+
 # This bench is just large enough that no quick bound rules it out.
 code=0
 plan 90 85 5 5 1 470 2> err || code=$?
