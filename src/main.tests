@@ -41,11 +41,11 @@ const one_tray_card = """
   GERMINATION TEST: good lot 90%, poor lot 50%
 
   1. Sow 25 seeds (1 tray). Count the seeds that germinate.
-        0 to 19  FAIL the lot
-       20 to 25  PASS the lot
+        0 to 18  FAIL the lot
+       19 to 25  PASS the lot
 
-  Grower's risk (a good lot fails)  3.3400%  limit 5%
-  Buyer's risk (a poor lot passes)  0.2039%  limit 10%
+  Grower's risk (a good lot fails)  0.9477%  limit 5%
+  Buyer's risk (a poor lot passes)  0.7317%  limit 10%
 
   This is a single-stage test.
   No two-stage test with one final pass mark fits and uses fewer seeds.
@@ -56,6 +56,103 @@ test "when one tray is enough, the card has one step" with scenarios {
   with_tool(() => {
     expect run_command(usual.replace("poor 80", "poor 50"))
       == CommandResult { stdout: one_tray_card }
+  })
+}
+
+const balanced_card = """
+  GERMINATION TEST: good lot 90%, poor lot 80%
+
+  1. Sow 400 seeds (1 tray). Count the seeds that germinate.
+         0 to 341  FAIL the lot
+       342 to 400  PASS the lot
+
+  Grower's risk (a good lot fails)  0.1715%  limit 5%
+  Buyer's risk (a poor lot passes)  0.2737%  limit 10%
+
+  This is a single-stage test.
+  No two-stage test with one final pass mark fits and uses fewer seeds.
+
+  """
+
+test "the pass mark shares out the room that a large tray leaves" with scenarios {
+  with_tool(() => {
+    expect run_command("--good 90 --poor 80 --grower-risk 5 --buyer-risk 10 --tray 400 --bench 1")
+      == CommandResult { stdout: balanced_card }
+  })
+}
+
+const roomy_card = """
+  GERMINATION TEST: good lot 90%, poor lot 70%
+
+  1. Sow 100 seeds (1 tray). Count the seeds that germinate.
+         0 to 80  FAIL the lot
+       81 to 100  PASS the lot
+
+  Grower's risk (a good lot fails)  0.1979%  limit 5%
+  Buyer's risk (a poor lot passes)  0.8888%  limit 10%
+
+  This is a single-stage test.
+  No two-stage test with one final pass mark fits and uses fewer seeds.
+
+  """
+
+test "so it does with trays to spare" with scenarios {
+  with_tool(() => {
+    expect run_command("--good 90 --poor 70 --grower-risk 5 --buyer-risk 10 --tray 100 --bench 4")
+      == CommandResult { stdout: roomy_card }
+  })
+}
+
+const balanced_steps_card = """
+  GERMINATION TEST: good lot 95%, poor lot 85%
+
+  1. Sow 100 seeds (1 tray). Count the seeds that germinate.
+         0 to 90  FAIL the lot
+              91  SOW a second batch (step 2)
+       92 to 100  PASS the lot
+
+  2. Sow another 100 seeds (1 tray). Add its count to the first.
+         0 to 181  FAIL the lot
+       182 to 200  PASS the lot
+
+  Grower's risk (a good lot fails)  2.9173%  limit 5%
+  Buyer's risk (a poor lot passes)  2.8998%  limit 5%
+
+  On average  Seeds  Trays  Second batch
+  Good lot    103.5   1.03  3.5% of lots
+  Poor lot    102.8   1.03  2.8% of lots
+
+  A single-stage test takes 200 seeds (2 trays), and passes at 182 or more.
+  For a good lot, this plan saves 96.5 seeds on average (48.3%).
+
+  """
+
+test "so it does at step 2, and in the comparison" with scenarios {
+  with_tool(() => {
+    expect run_command("--good 95 --poor 85 --grower-risk 5 --buyer-risk 5 --tray 100 --bench 4")
+      == CommandResult { stdout: balanced_steps_card }
+  })
+}
+
+const tied_card = """
+  GERMINATION TEST: good lot 75%, poor lot 25%
+
+  1. Sow 4 seeds (1 tray). Count the seeds that germinate.
+       0 to 2  FAIL the lot
+       3 to 4  PASS the lot
+
+  Grower's risk (a good lot fails)  26.1719%  limit 50%
+  Buyer's risk (a poor lot passes)   5.0782%  limit 50%
+
+  This is a single-stage test.
+  No two-stage test with one final pass mark fits and uses fewer seeds.
+
+  """
+
+test "of two pass marks that tie, the higher wins" with scenarios {
+  with_tool(() => {
+    expect run_command("--good 75 --poor 25 --grower-risk 50 --buyer-risk 50 --tray 4 --bench 1")
+      == CommandResult { stdout: tied_card }
   })
 }
 
@@ -304,11 +401,11 @@ const eighths_card = """
 
   2. Sow another 8 seeds (1 tray). Add its count to the first.
      Take it as a percentage of 16 seeds, to the nearest whole number (halves go up).
-         0% to 69%  FAIL the lot
-       75% to 100%  PASS the lot
+         0% to 63%  FAIL the lot
+       69% to 100%  PASS the lot
 
-  Grower's risk (a good lot fails)  4.3760%  limit 5%
-  Buyer's risk (a poor lot passes)  5.0965%  limit 10%
+  Grower's risk (a good lot fails)  3.8840%  limit 5%
+  Buyer's risk (a poor lot passes)  7.4891%  limit 10%
 
   On average  Seeds  Trays   Second batch
   Good lot      9.2   1.15  14.9% of lots
@@ -338,11 +435,11 @@ const limited_percent_card = """
 
   2. Sow another 50 seeds (2 trays). Add its count to the first.
      Take it as a percentage of 100 seeds, to the nearest whole number (halves go up).
-         0% to 90%  FAIL the lot
-       91% to 100%  PASS the lot
+         0% to 89%  FAIL the lot
+       90% to 100%  PASS the lot
 
-  Grower's risk (a good lot fails)  4.9735%  limit 5%
-  Buyer's risk (a poor lot passes)  7.2560%  limit 10%
+  Grower's risk (a good lot fails)  4.1867%  limit 5%
+  Buyer's risk (a poor lot passes)  9.3439%  limit 10%
   Second-batch limit: 40% of good lots, and of poor lots.
 
   On average  Seeds  Trays   Second batch
@@ -366,11 +463,11 @@ const large_tray_card = """
 
   1. Sow 400 seeds (1 tray). Count the seeds that germinate.
      Take it as a percentage of 400 seeds, to the nearest whole number (halves go up).
-         0% to 87%  FAIL the lot
-       88% to 100%  PASS the lot
+         0% to 85%  FAIL the lot
+       86% to 100%  PASS the lot
 
-  Grower's risk (a good lot fails)  4.3645%  limit 5%
-  Buyer's risk (a poor lot passes)  0.0052%  limit 10%
+  Grower's risk (a good lot fails)  0.1715%  limit 5%
+  Buyer's risk (a poor lot passes)  0.2737%  limit 10%
 
   This is a single-stage test.
   No two-stage test with one final pass mark fits and uses fewer seeds.
