@@ -2,7 +2,7 @@
 import ./estimates { Estimator }
 import ./exact
 import ./plan { Plan }
-import ./promise { is_cheapest, is_smallest_single_stage, keeps_promise }
+import ./promise { has_fairest_mark, is_cheapest, is_smallest_single_stage, keeps_promise }
 import ./request { Request }
 import ./search
 
@@ -16,6 +16,8 @@ pub type Advice {
   claim if @single_stage is some(single) { keeps_promise(single, @request) }
   claim is_cheapest(@plan, @request)
   claim is_smallest_single_stage(@single_stage, @request)
+  claim has_fairest_mark(@plan, @request)
+  claim if @single_stage is some(single) { has_fairest_mark(single, @request) }
 
 // Returns none if no plan that fits the bench meets all of the limits.
 pub fn advise(request: Request) -> Advice? {

@@ -1,5 +1,6 @@
 import ./helpers { usual_request }
 import ./log_factorials { LogFactorials }
+import ./model { SmallRequest }
 import ./request { Rate, Risk }
 
 test "the check refuses a plan that breaks any one condition" {
@@ -29,6 +30,20 @@ test "the check holds poor lots to the second-batch limit, as well as good ones"
 test "there's no advice from probabilities that don't sum to one" {
   LogFactorials.through.answer_next([0.0])
   expect advise(usual_request) fails :wrong_sum(25, _)
+}
+
+test "the final pass marks are the model's" {
+  (tray, bench) = each((1, 6), (3, 3), (4, 1), (5, 2), (16, 1))
+  (grower_risk, buyer_risk) = each((1, 40), (10, 10), (30, 5), (50, 50), (99, 80))
+  for good in 1..=10 {
+    for poor in 0..good {
+      small = SmallRequest { good, poor, grower_risk, buyer_risk, tray, bench }
+      advice = advise(small.request())
+      expect advice?.plan == small.best_plan().map(plan => small.with_fairest_mark(plan))
+      expect advice?.single_stage
+        == small.best_single_stage().map(plan => small.with_fairest_mark(plan))
+    }
+  }
 }
 
 type Few = Int where 1 <= it <= 30

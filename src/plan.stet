@@ -30,6 +30,11 @@ pub fn Plan.after_second(self, total: Int) -> Instruction {
   if total < @total_to_pass { :fail_lot } else { :pass_lot }
 }
 
+// The pass mark of the plan's last step.
+pub fn Plan.final_mark(self) -> Size {
+  if @second == 0 { @pass_from } else { @total_to_pass }
+}
+
 pub fn Plan.most_seeds(self) -> Int { @first + @second }
 
 pub fn Plan.fits_bench(self, request: Request) -> Bool {

@@ -6,7 +6,7 @@ from fractions import Fraction
 from itertools import combinations
 from math import floor
 
-from exact import average, keeps_second_batch_limit, risks, smallest_single_stage
+from exact import average, fairest_mark, keeps_second_batch_limit, risks, smallest_single_stage
 
 OPTIONS = ["--good", "--poor", "--grower-risk", "--buyer-risk", "--tray", "--bench"]
 
@@ -122,6 +122,7 @@ def check(request, best):
     assert ("2. Clear the bench. Sow another" in card) == (clear_bench and plan[1] > 0), run
     assert keeps_second_batch_limit(plan, good, poor, second_batch_limit), run
     assert average(plan, good) == best, (run, float(best))
+    assert plan[4] == fairest_mark(plan, good, poor, limits), run
     trays = re.findall(r"Sow .*\((\d+) tray", card)
     assert [int(count) * tray for count in trays] == [seeds for seeds in plan[:2] if seeds], run
     shown = [Fraction(figure) / 100 for figure in re.findall(r"([\d.]+)%  limit", card)]

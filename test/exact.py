@@ -136,11 +136,20 @@ def try_every_pair_of_batches(good, poor, limits, tray, bench, clear_bench, seco
     return best
 
 
+def fairest_mark(plan, good, poor, limits):
+    """Of all final pass marks, the highest one whose larger share of a risk limit is least."""
+    def larger_share(mark):
+        other = (*plan[:4], mark) if plan[1] else (plan[0], 0, mark, mark, 0)
+        return max(risk / limit for risk, limit in zip(risks(other, good, poor), limits))
+
+    return min(reversed(range(plan[0] + plan[1] + 2)), key=larger_share)
+
+
 def smallest_single_stage(good, poor, limits, tray, bench):
-    """Returns the seeds and the highest pass mark of the smallest single-stage test, or None."""
+    """Returns the seeds and the fairest pass mark of the smallest single-stage test, or None."""
     for seeds in range(tray, tray * bench + 1, tray):
-        for mark in reversed(range(seeds + 2)):
+        for mark in range(seeds + 2):
             plan = (seeds, 0, mark, mark, 0)
             if meets_limit(plan, good, limits[0], True) and meets_limit(plan, poor, limits[1], False):
-                return seeds, mark
+                return seeds, fairest_mark(plan, good, poor, limits)
     return None
