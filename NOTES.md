@@ -1,14 +1,7 @@
 # Notes
 
 ## Open questions about the spec
-**What should `--percent` show where one percentage would have two instructions?** Above 100 seeds,
-two counts can round to the same percentage. With
-`--good 99 --poor 94 --grower-risk 5 --buyer-risk 5 --tray 25 --bench 8`, a total of 195 of 200 fails
-and 196 passes, and both are 98%. The ticket's rows, "0% to 98%" and "98% to 100%", would break rule
-7. Giving 98% to either row would change the plan and its risks. So for now, that step keeps its
-counts. It's common: 99 of 128 cards of a lab's usual size, with rates 5 points apart, have such a
-step. The other ways are to ask for the count only at the shared percentage, or to search only plans
-that whole percentages can express, which can cost seeds.
+None.
 
 ## Rules that must always hold
 A *plan* fills whole trays, and has two cuts on the first count, one size of second batch and one
@@ -27,6 +20,8 @@ pass mark on the total.
    I look it up as a percentage, too.
 8. No card is printed from probabilities that don't sum to one within rounding.
 9. With `--percent` I get the same plan, with the same risks and averages, as without it.
+10. Taking each risk as a share of its limit, no other final pass mark for my plan makes the larger
+    share smaller. So it is for the single-stage test that it's compared with.
 
 ## Other rules
 - A risk, or a share of lots that need a second batch, that's exactly at its limit meets it.

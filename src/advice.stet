@@ -1,7 +1,10 @@
-// The answer to a request: the search's plan, once it has been checked.
+// The answer to a request: the search's plan, once it has its final pass mark and has been checked.
 import ./estimates { Estimator }
 import ./exact
+import ./odds { Odds }
+import ./pass_mark { with_fairest_mark }
 import ./plan { Plan }
+import ./promise { differs_only_in_mark }
 import ./promise { has_fairest_mark, is_cheapest, is_smallest_single_stage, keeps_promise }
 import ./request { Request }
 import ./search
@@ -27,14 +30,39 @@ pub fn advise(request: Request) -> Advice? {
   }
 
   var estimator = Estimator.new(request)
-  single_stage = search.best_single_stage(edit estimator)
-  plan = try search.best_plan(edit estimator, single_stage)
-  if not qualifies(plan, request) { panic("the search's plan fails the exact check") }
-  if single_stage is some(single) and not qualifies(single, request) {
-    panic("the search's single-stage test fails the exact check")
+  smallest = search.best_single_stage(edit estimator)
+  cheapest = try search.best_plan(edit estimator, smallest)
+  plan = finish(edit estimator, cheapest)
+  var single_stage: Plan? = none
+  if smallest is some(single) {
+    single_stage = if single == cheapest { plan } else { finish(edit estimator, single) }
   }
 
+  proof mark_costs_no_seeds(cheapest, plan, request)
   Advice { request, plan, single_stage }
+}
+
+// Gives one of the search's plans its final pass mark, and checks it.
+fn finish(edit estimator: Estimator, found: Plan) -> Plan {
+  spec request = old estimator.request
+  claim estimator.request == request
+  claim if succeeds { differs_only_in_mark(found, result) }
+  claim if succeeds {
+    keeps_promise(result, request) and has_fairest_mark(result, request)
+  }
+
+  guess = estimator.sowing(found.first, found.second).balancing_mark(found)
+  plan = with_fairest_mark(found, estimator.request, guess)
+  if not qualifies(plan, estimator.request) { panic("the search's plan fails the exact check") }
+  plan
+}
+
+proof fn mark_costs_no_seeds(cheapest: Plan, plan: Plan, request: Request) {
+  require is_cheapest(cheapest, request), differs_only_in_mark(cheapest, plan)
+  claim is_cheapest(plan, request)
+
+  promise.seeds_by_tails(cheapest, Odds.of(request.good))
+  promise.seeds_by_tails(plan, Odds.of(request.good))
 }
 
 fn qualifies(plan: Plan, request: Request) -> Bool {

@@ -35,6 +35,12 @@ pub fn Plan.final_mark(self) -> Size {
   if @second == 0 { @pass_from } else { @total_to_pass }
 }
 
+pub fn Plan.with_final_mark(self, mark: Size) -> Plan {
+  require mark <= @most_seeds() + 1
+
+  if @second == 0 { Plan.single_stage(@first, mark) } else { Plan { ..self, total_to_pass: mark } }
+}
+
 pub fn Plan.most_seeds(self) -> Int { @first + @second }
 
 pub fn Plan.fits_bench(self, request: Request) -> Bool {

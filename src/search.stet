@@ -83,6 +83,7 @@ fn may_suffice(edit estimator: Estimator, trays: Size) -> Bool {
 // Returns the best plan of one stage or two, given the best of one.
 pub fn best_plan(edit estimator: Estimator, single_stage: Plan?) -> Plan? {
   proved require is_smallest_single_stage(single_stage, estimator.request)
+  claim estimator.request == old estimator.request
   claim if succeeds { is_cheapest(result, old estimator.request) }
 
   request = estimator.request

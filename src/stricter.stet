@@ -4,7 +4,7 @@ import big { power }
 import ./odds { Odds }
 import ./plan { Plan }
 import ./promise { all_weight, is_at_limit, protects_both, protects_buyer, protects_grower }
-import ./promise { risk_weight }
+import ./promise { passing_weight, risk_weight }
 import ./request { Party, Request, certain }
 import ./walk { Rest, start, walk_is_the_plan }
 
@@ -30,6 +30,16 @@ pub proof fn stricter_shifts_the_risk(strict: Plan, lenient: Plan, request: Requ
   limits_by_walk(lenient, request, seeds)
   stricter_passes_less(start(strict), start(lenient), Odds.of(request.good), seeds)
   stricter_passes_less(start(strict), start(lenient), Odds.of(request.poor), seeds)
+}
+
+pub proof fn stricter_passes_fewer(strict: Plan, lenient: Plan, odds: Odds) {
+  require is_stricter(start(strict), start(lenient)), strict.second == lenient.second
+  claim passing_weight(strict, odds, 0) <= passing_weight(lenient, odds, 0)
+
+  seeds = strict.first + strict.second
+  walk_is_the_plan(strict, odds, seeds)
+  walk_is_the_plan(lenient, odds, seeds)
+  stricter_passes_less(start(strict), start(lenient), odds, seeds)
 }
 
 proof fn stricter_passes_less(strict: Rest, lenient: Rest, odds: Odds, seeds: Int) {

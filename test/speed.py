@@ -88,3 +88,8 @@ assert quick_plan("1 0.1 0.001 99.9 1 1000") is None
 
 # Passing a lot when its first two seeds come up takes exactly the buyer's 1%.
 assert quick_plan("99.999 10 0.001 1 1 100000") == (3, 1, 2, 3, 3)
+
+# One tray is so much more than these tests need that their risks are too small for floating point.
+assert quick_plan("90 10 5 5 20001 1") == (20001, 0, 10001, 10001, 10001)
+assert quick_plan("90 0 5 5 20000 1") == (20000, 0, 1, 1, 1)
+assert quick_plan("100 0 5 5 20000 1") == (20000, 0, 20000, 20000, 20000)
