@@ -575,6 +575,21 @@ test "there may be no way forward" with scenarios {
   })
 }
 
+const not_tried = "Your bench holds more than 2,000 seeds, so no way forward was tried."
+
+test "on a large bench, she's told that no way forward was tried" with scenarios {
+  with_tool(() => {
+    close = "--good 90 --poor 88 --grower-risk 5 --buyer-risk 5 --tray 100"
+    expect ways_forward_for("{close} --bench 26")
+      == [not_tried, "You could try a larger bench, or adding --clear-bench."]
+    closer = close.replace("poor 88", "poor 89")
+    expect ways_forward_for("{closer} --bench 21 --clear-bench --second-batch-limit 20")
+      == [not_tried, "You could try a larger bench, or dropping --second-batch-limit."]
+    expect ways_forward_for("{close} --bench 20")
+      == ["No bench of up to 2,000 seeds would do.", "A test fits this bench with --clear-bench."]
+  })
+}
+
 test "nothing fits even if the search for a way forward fails" {
   LogFactorials.through.answer_next([0.0])
   expect report_nothing_fits(Request { ..usual_request, bench: 4 }) == 1
