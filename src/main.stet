@@ -5,7 +5,7 @@ import system
 import ./advice { advise }
 import ./card { batch, card }
 import ./plan { Plan }
-import ./promise { keeps_promise }
+import ./promise { can_be_met, keeps_promise }
 import ./request { Request }
 import ./ways_forward { WaysForward, most_bench_seeds, ways_forward }
 
@@ -41,6 +41,11 @@ fn report_nothing_fits(request: Request) -> u8 {
 }
 
 fn report_ways_forward(ways: WaysForward, request: Request) {
+  // She'll take it that a change which isn't offered wouldn't help, so that has to be true.
+  proved require ways.clearing_helps == can_be_met(Request { ..request, clear_bench: true })
+  proved require ways.dropping_limit_helps
+    == can_be_met(Request { ..request, second_batch_limit: none })
+
   bench = if ways.smallest_bench is some(trays) {
     "The smallest bench that would do is {batch(trays * request.tray, request)}."
   } else {

@@ -590,6 +590,26 @@ test "on a large bench, she's told that no way forward was tried" with scenarios
   })
 }
 
+test "that's so just above 2,000 seeds, and each change that's open to her is named"
+    with scenarios {
+  (tray, bench) = each((1, 2_000), (2_000, 1), (1, 2_001), (2_001, 1), (25, 80), (25, 4_000))
+  (options, changes) = each(
+    ("", ", or adding --clear-bench"),
+    (" --clear-bench", ""),
+    (" --second-batch-limit 100", ", or adding --clear-bench, or dropping --second-batch-limit"),
+    (" --clear-bench --second-batch-limit 0", ", or dropping --second-batch-limit"),
+  )
+  with_tool(() => {
+    hopeless = "--good 90 --poor 89.9 --grower-risk 5 --buyer-risk 5"
+    lines = ways_forward_for("{hopeless} --tray {tray} --bench {bench}{options}")
+    if tray * bench > 2_000 {
+      expect lines == [not_tried, "You could try a larger bench{changes}."]
+    } else {
+      expect lines == ["No bench of up to 2,000 seeds would do."]
+    }
+  })
+}
+
 test "nothing fits even if the search for a way forward fails" {
   LogFactorials.through.answer_next([0.0])
   expect report_nothing_fits(Request { ..usual_request, bench: 4 }) == 1
