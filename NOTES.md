@@ -15,7 +15,7 @@ pass mark on the total.
 4. No other plan that my options allow uses fewer seeds on average for a good lot.
 5. I'm told that nothing fits when, and only when, nothing does.
 6. Every way forward is true: if I follow it I get a card, and with one tray less than the smallest
-   bench I don't.
+   bench I don't. If none was tried, I'm told so.
 7. Whatever I count, the card gives me exactly one instruction, and it's the plan's. That holds when
    I look it up as a percentage, too.
 8. No card is printed from probabilities that don't sum to one within rounding.

@@ -30,6 +30,10 @@ fn report_nothing_fits(request: Request) -> u8 {
     "no test of up to {size} with one final pass mark meets both risk limits{also}"
   )
   Log.line("seedplan: nothing fits on the bench: {reason}")
+  if request.bench_seeds() > most_bench_seeds {
+    report_untried_ways(request)
+    return exit_nothing_fits
+  }
 
   // That much is settled, so she's told it first, and it stands even if this search fails.
   ways = ways_forward(request) catch e {
@@ -57,4 +61,14 @@ fn report_ways_forward(ways: WaysForward, request: Request) {
   if ways.dropping_limit_helps {
     Log.line("A test fits this bench without --second-batch-limit.")
   }
+}
+
+fn report_untried_ways(request: Request) {
+  most = system.unquoted_line(most_bench_seeds.with_commas())
+  Log.line("Your bench holds more than {most} seeds, so no way forward was tried.")
+
+  var ways: List<Text> = ["a larger bench"]
+  if not request.clear_bench { ways.push("adding --clear-bench") }
+  if request.second_batch_limit is not none { ways.push("dropping --second-batch-limit") }
+  Log.line(system.unquoted_line("You could try {ways.join(", or ")}."))
 }

@@ -16,25 +16,21 @@ pub data WaysForward {
 
 pub fn ways_forward(request: Request) -> WaysForward {
   proved require not can_be_met(request)
-  spec is_small = request.tray * request.bench <= 2_000
+  proved require request.tray * request.bench <= 2_000
   claim if succeeds { is_smallest_bench(result.smallest_bench, request) }
   claim if succeeds {
-    result.clearing_helps == (is_small and can_be_met(Request { ..request, clear_bench: true }))
+    result.clearing_helps == can_be_met(Request { ..request, clear_bench: true })
   }
 
   claim if succeeds {
-    result.dropping_limit_helps
-      == (is_small and can_be_met(Request { ..request, second_batch_limit: none }))
+    result.dropping_limit_helps == can_be_met(Request { ..request, second_batch_limit: none })
   }
 
-  may_try = request.bench_seeds() <= most_bench_seeds
   WaysForward {
     smallest_bench: smallest_bench(request),
-    clearing_helps: may_try
-      and not request.clear_bench
+    clearing_helps: not request.clear_bench
       and gives_card(Request { ..request, clear_bench: true }),
-    dropping_limit_helps: may_try
-      and request.second_batch_limit is not none
+    dropping_limit_helps: request.second_batch_limit is not none
       and gives_card(Request { ..request, second_batch_limit: none }),
   }
 }

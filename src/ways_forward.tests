@@ -53,13 +53,12 @@ test "the smallest bench may hold 2,000 seeds, and no more" {
   expect ways_forward(Request { ..just_too_strict, bench: each(8, 2_000) }).smallest_bench is none
 }
 
-test "the other ways are tried on a bench of 2,000 seeds, and no more" {
-  (tray, is_tried) = each((2_000, true), (2_001, false))
-  request = Request { ..perfect, buyer_risk: 5, tray, bench: 1 }
+test "the other ways are tried on a bench of 2,000 seeds" {
+  request = Request { ..perfect, buyer_risk: 5, tray: 2_000, bench: 1 }
   expect ways_forward(request)
-    == WaysForward { smallest_bench: none, clearing_helps: is_tried, dropping_limit_helps: false }
+    == WaysForward { smallest_bench: none, clearing_helps: true, dropping_limit_helps: false }
   expect ways_forward(Request { ..request, clear_bench: true, second_batch_limit: 99 })
-    == WaysForward { smallest_bench: none, clearing_helps: false, dropping_limit_helps: is_tried }
+    == WaysForward { smallest_bench: none, clearing_helps: false, dropping_limit_helps: true }
 }
 
 test "no way is offered from probabilities that don't sum to one" {
