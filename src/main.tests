@@ -247,6 +247,38 @@ test "a second-batch limit trades a few seeds for less waiting" with scenarios {
   })
 }
 
+const finely_limited_card = """
+  GERMINATION TEST: good lot 90%, poor lot 80%
+
+  1. Sow 50 seeds (2 trays). Count the seeds that germinate.
+        0 to 39  FAIL the lot
+       40 to 44  SOW a second batch (step 2)
+       45 to 50  PASS the lot
+
+  2. Sow another 75 seeds (3 trays). Add its count to the first.
+         0 to 106  FAIL the lot
+       107 to 125  PASS the lot
+
+  Grower's risk (a good lot fails)  4.2349%  limit 5%
+  Buyer's risk (a poor lot passes)  9.5929%  limit 10%
+  Second-batch limit: 53.58% of good lots, and of poor lots.
+
+  On average  Seeds  Trays    Second batch
+  Good lot     78.1   3.12  37.45% of lots
+  Poor lot     90.2   3.61  53.55% of lots
+
+  A single-stage test takes 125 seeds (5 trays), and passes at 107 or more.
+  For a good lot, this plan saves 46.9 seeds on average (37.5%).
+
+  """
+
+test "the shares have as many decimal places as their limit" with scenarios {
+  with_tool(() => {
+    expect run_command("{usual} --second-batch-limit 53.58")
+      == CommandResult { stdout: finely_limited_card }
+  })
+}
+
 const cleared_and_limited_card = """
   GERMINATION TEST: good lot 90%, poor lot 80%
 
