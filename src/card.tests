@@ -1,5 +1,6 @@
 import ./advice { advise }
 import ./helpers { Draw, usual_request }
+import ./request { Rate }
 
 // Reads a number as it's printed, with a comma before each three digits.
 fn read_number(printed: Str) -> Int {
@@ -160,4 +161,38 @@ test "two stages may fit where one doesn't" {
   request = Request { ..usual_request, tray: 1, bench: 107 }
   advice = advise(request) else panic("a plan fits")
   expect card(advice).ends_with("\nNo single-stage test fits on this bench.\n")
+}
+
+type Places = Int where 0 <= it <= 4
+
+fn decimals(figure: Str) -> Int { (figure.cut('.').1 else "").size }
+
+test "a share is the nearest at its limit's places, and never looks larger than the limit" (
+  draw: Draw,
+  rates: (Rate, Rate),
+  places: Places,
+) {
+  (good, poor) = (max(rates.0, rates.1), min(rates.0, rates.1))
+  if good == poor { return }
+  plan = draw.plan(12)
+  shares = [good, poor].map(rate => exact.second_batch_chance(plan, rate))
+
+  // This is the tightest limit with so many places that the plan keeps.
+  larger = max(shares[0].percent_rounded_up(), shares[1].percent_rounded_up())
+  limit = larger.round(places, :up) else panic("a share is at most 100%")
+  request = Request { ..usual_request, good, poor, second_batch_limit: limit }
+  shown_limit = read_percentage(second_batch_limit(request))
+  for at, line in usage(plan, request).lines()[1..] {
+    shown = read_percentage(line)
+    value = Percent.read(shown) else panic("a share is a number")
+    expect value <= limit
+    expect decimals(shown) == max(decimals(shown_limit), 1)
+    error = (F64(value) - 100.0 * shares[at].to_float()).abs()
+    expect error <= 0.5 / 10.0.powi(decimals(shown)) + 1e-12
+  }
+}
+
+fn read_percentage(line: Str) -> Text {
+  word = line.words().first_where(word => word.ends_with("%")) else panic("a percentage")
+  word.trim_suffix("%")
 }
