@@ -22,14 +22,13 @@ pass mark on the total.
 9. With `--percent` I get the same plan, with the same risks and averages, as without it.
 10. Taking each risk as a share of its limit, no other final pass mark for my plan makes the larger
     share smaller. So it is for the single-stage test that it's compared with.
+11. A share on my card never looks larger than the second-batch limit that it keeps.
 
 ## Other rules
 - A risk, or a share of lots that need a second batch, that's exactly at its limit meets it.
 - A second-batch limit is read by its value, as the other percentages are. So 20.00000 is 20.
 - A risk limit has to be above 0% and below 100%. A rate may be 0% or 100%.
 - The card rounds risks up, so that none looks smaller than it is.
-- The card rounds the share of lots that need a second batch to the nearest 0.1%. So a share of
-  37.455% keeps a limit of 37.46%, and is shown as 37.5%.
 - With `--percent`, a step keeps its counts just when two of its rows would share a percentage. A
   line above its rows says so, in place of "Take it as a percentage". Each step is judged by itself.
 - A test always sows at least one tray, even if the limits are so loose that a guess would meet

@@ -96,10 +96,18 @@ fn usage(plan: Plan, request: Request) -> Text {
     seeds = exact.average_seeds(plan, rate).to_float()
     trays = seeds / F64(request.tray)
     sown_again = 100.0 * exact.second_batch_chance(plan, rate).to_float()
-    lines.push([lot, seeds.to_fixed(1), trays.to_fixed(2), "{sown_again.to_fixed(1)}% of lots"])
+    share = sown_again.to_fixed(share_places(request))
+    lines.push([lot, seeds.to_fixed(1), trays.to_fixed(2), "{share}% of lots"])
   }
 
   unicode.format_table(lines, [:left, :right, :right, :right])
+}
+
+// With as many decimal places as its limit, a share can't be rounded to above it.
+fn share_places(request: Request) -> Int {
+  limit = request.second_batch_limit else return 1
+  (_, some(decimals)) = limit.text().without_trailing_zeros().cut('.') else return 1
+  decimals.size
 }
 
 fn comparison(advice: Advice) -> Text {
