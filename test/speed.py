@@ -1,31 +1,21 @@
 #!/usr/bin/env python3
 """Expects a quick answer wherever the test that's asked for is small."""
 import random
-import resource
 from fractions import Fraction
 
-from cards import parse, read_card, read_plan, run_program
+from cards import parse
 from exact import average, risks, try_every_plan
+from waits import plan_within
 
-# Over five times what these requests take. It's time on the processor, so a busy machine can pass.
+# Over five times what these requests take.
 MAX_SECONDS = 3
 
 RATES = "0 0.0001 0.01 0.1 1 10 50 90 99 99.9 99.99 99.999 99.9999 100".split()
 LIMITS = "0.0001 0.001 0.1 1 5 10 50 90 99.9 99.9999".split()
 
 
-def limit_time():
-    resource.setrlimit(resource.RLIMIT_CPU, (MAX_SECONDS, MAX_SECONDS))
-
-
 def quick_plan(request):
-    """Returns the card's plan, or None if nothing fits."""
-    run = run_program(request, preexec_fn=limit_time)
-    assert run.returncode >= 0, f"{request} was stopped after {MAX_SECONDS} s"
-    if run.returncode == 1 and "nothing fits" in run.stderr:
-        return None
-    assert run.returncode == 0, run
-    return read_plan(read_card(run))
+    return plan_within(MAX_SECONDS, request)
 
 
 def draw_options(draws):
