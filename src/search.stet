@@ -1,8 +1,9 @@
 // Finds the plan that uses the fewest seeds on average for a good lot, by branch and bound.
 //
-// Families of plans are taken in order of their cheapest member. If that meets the limits, it's the
-// family's best. Otherwise the family is ruled out, or split in two. A family that costs more
-// than the best plan so far is dropped, and so is one that sows a second batch too often.
+// Each size of first batch is searched in turn, and its families of plans are taken in order of
+// their cheapest member. If that meets the limits, it's the family's best. Otherwise the family is
+// ruled out, or split in two. A family that costs more than the best plan so far is dropped, and so
+// is one that sows a second batch too often.
 //
 // The proof is that the search always *accounts for* each qualifying plan: either the best so far
 // is no dearer, or the plan is in a family that's waiting.
@@ -118,24 +119,19 @@ pub fn best_plan(edit estimator: Estimator, single_stage: Plan?) -> Plan? {
   }
 
   proof if single_stage is some(plan) { matches_all_that_start_as_large(plan, request) }
-  for trays in 1..too_many_trays {
-    invariant every other: Plan {
-      if keeps_promise(other, request)
-          and (other.second == 0 or not (trays <= other.first / request.tray < too_many_trays)) {
-        search.accounts_for(other)
-      }
-    }
 
-    search.add(edit estimator, starting_with(edit estimator, trays))
+  // A cheap plan rules out most others at a glance, so a sample of sizes goes ahead to find one.
+  stride = too_many_trays.isqrt()
+  for sample in reverse 1..too_many_trays / stride {
+    invariant search.has_matched_all_but(1, too_many_trays)
+
+    search.try_first_batch(edit estimator, sample * stride)
   }
 
-  while not search.waiting.is_empty() {
-    invariant every other: Plan {
-      if keeps_promise(other, request) { search.accounts_for(other) }
-    }
+  for trays in 1..too_many_trays {
+    invariant search.has_matched_all_but(trays, too_many_trays)
 
-    family = search.take_cheapest()
-    search.examine(edit estimator, family)
+    search.try_first_batch(edit estimator, trays)
   }
 
   search.best
@@ -148,11 +144,7 @@ fn starting_with(edit estimator: Estimator, trays: Size) -> Family {
   claim estimator.request == request
   claim if succeeds {
     every other: Plan {
-      if keeps_promise(other, request)
-          and other.second > 0
-          and other.first / request.tray == trays {
-        result.has_plan(other, request.tray)
-      }
+      if qualifies_after(trays, other, request) { result.has_plan(other, request.tray) }
     }
   }
 
@@ -164,6 +156,11 @@ fn starting_with(edit estimator: Estimator, trays: Size) -> Family {
     fail_below: Span { low: 0, high: boldest.fail_below },
     pass_from: Span { low: boldest.pass_from, high: first + 1 },
   }
+}
+
+// Whether the plan qualifies, and has a second batch after a first of this many trays.
+spec fn qualifies_after(trays: Int, plan: Plan, request: Request) -> Bool {
+  keeps_promise(plan, request) and plan.second > 0 and plan.first / request.tray == trays
 }
 
 type Waiting { family: Family, least_average: i128 }
@@ -182,6 +179,15 @@ spec fn Search.has_matched(self, other: Plan) -> Bool {
   @best is some(plan) and is_no_dearer(plan, other, @request)
 }
 
+// Whether the only qualifying plans that may be cheaper have two stages, and `from..to` trays in
+// the first.
+spec fn Search.has_matched_all_but(self, from: Int, to: Int) -> Bool {
+  every other: Plan {
+    is_left = other.second > 0 and from <= other.first / @request.tray < to
+    if keeps_promise(other, @request) and not is_left { @has_matched(other) }
+  }
+}
+
 spec fn Search.accounts_for(self, other: Plan) -> Bool {
   @has_matched(other) or any each in @waiting.items() { each.family.has_plan(other, @request.tray) }
 }
@@ -192,6 +198,35 @@ spec fn Search.has_taken_in(self, earlier: Search, family: Family) -> Bool {
   @request == earlier.request and every other: Plan {
     is_new = family.has_plan(other, @request.tray) and keeps_promise(other, @request)
     if earlier.accounts_for(other) or is_new { @accounts_for(other) }
+  }
+}
+
+// Whether the plan has to be matched once the first batch of this many trays has been tried.
+spec fn Search.is_due(self, other: Plan, trays: Int) -> Bool {
+  (keeps_promise(other, @request) and @has_matched(other))
+    or qualifies_after(trays, other, @request)
+}
+
+// Searches all the two-stage plans whose first batch has this many trays.
+fn Search.try_first_batch(edit self, edit estimator: Estimator, trays: Size) {
+  proved require estimator.request == @request
+  spec before = old self
+  claim estimator.request == old estimator.request
+  claim if succeeds { @request == before.request }
+  claim if succeeds {
+    every other: Plan {
+      if before.is_due(other, trays) { @has_matched(other) }
+    }
+  }
+
+  @add(edit estimator, starting_with(edit estimator, trays))
+  while not @waiting.is_empty() {
+    invariant every other: Plan {
+      if before.is_due(other, trays) { @accounts_for(other) }
+    }
+
+    family = @take_cheapest()
+    @examine(edit estimator, family)
   }
 }
 
