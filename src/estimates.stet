@@ -42,6 +42,8 @@ pub fn Estimator.sowing(edit self, first: Size, second: Size) -> Sowing {
 // Returns what a batch of this many seeds from a good lot gives.
 pub fn Estimator.good_counts(edit self, seeds: Size) -> Frozen<Distribution> { @batch(seeds).good }
 
+pub fn Estimator.poor_counts(edit self, seeds: Size) -> Frozen<Distribution> { @batch(seeds).poor }
+
 // These two bound the seeds that a good lot takes on average, in fixed point.
 pub fn Estimator.least_average(edit self, plan: Plan) -> i128 {
   claim @request == old @request

@@ -3,6 +3,7 @@ import ./binomial { Distribution }
 import ./bisect { last_where }
 import ./estimates { Cuts }
 import ./plan { Plan }
+import ./request { Request }
 
 // The numbers from `low` through `high`.
 pub data Span { low: Size, high: Size } where low <= high
@@ -39,8 +40,16 @@ pub spec fn Family.has_plan(self, plan: Plan, tray: Int) -> Bool {
 // Returns a plan that uses the fewest seeds in the family. Its pass mark makes no difference to
 // that.
 pub fn Family.cheapest_plan(self, tray: Int) -> Plan {
-  Cuts { fail_below, pass_from } = @narrowest_cuts()
-  Plan { first: @first, second: @second_trays.low * tray, fail_below, pass_from, total_to_pass: 0 }
+  @plan(@second_trays.low * tray, @narrowest_cuts())
+}
+
+pub fn Family.dearest_plan(self, tray: Int) -> Plan {
+  @plan(@second_trays.high * tray, @widest_cuts())
+}
+
+fn Family.plan(self, second: Size, cuts: Cuts) -> Plan {
+  Cuts { fail_below, pass_from } = cuts
+  Plan { first: @first, second, fail_below, pass_from, total_to_pass: 0 }
 }
 
 // These cuts call for a second batch least often, and so use the fewest seeds.
@@ -65,18 +74,22 @@ pub fn Family.strictest_cuts(self) -> Cuts {
 // batches into the search.
 pub fn Family.is_sprawling(self) -> Bool { @second_trays.high > 2 * @second_trays.low }
 
-// Splits the span that makes the most difference to the seeds that a good lot uses, given what the
-// first batch of such a lot gives. Returns none if there's only one choice in each span.
-pub fn Family.split(self, good: Distribution) -> (Family, Family)? {
-  // No plan is lost: each is in one of the parts.
-  claim if result is some((one, other)) {
-    one.first == @first and other.first == @first and every trays: Int, low: Int, high: Int {
+// No plan is lost: each is in one of the parts. There are none just if each span has one choice.
+pub spec fn Family.is_split_into(self, parts: (Family, Family)?) -> Bool {
+  is_single = @second_trays.is_single() and @has_single_cuts()
+  (one, other) = parts else return is_single
+  not is_single
+    and one.first == @first
+    and other.first == @first
+    and every trays: Int, low: Int, high: Int {
       @has(trays, low, high) == (one.has(trays, low, high) or other.has(trays, low, high))
     }
-  }
+}
 
-  claim (result is none)
-    == (@second_trays.is_single() and @fail_below.is_single() and @pass_from.is_single())
+// Splits the span that makes the most difference to the seeds that a good lot uses, given what the
+// first batch of such a lot gives.
+pub fn Family.split_by_cost(self, good: Distribution) -> (Family, Family)? {
+  claim @is_split_into(result)
 
   (low, high) = (@second_trays.low, @second_trays.high)
   if @is_sprawling() { return @split_second_after(2 * low) }
@@ -84,18 +97,49 @@ pub fn Family.split(self, good: Distribution) -> (Family, Family)? {
   always_sown = good.below(@pass_from.low) - good.below(@fail_below.high)
   second_spread = F64(high - low) / F64(low) * always_sown
   (fail_spread, pass_spread) = (spread(@fail_below, good), spread(@pass_from, good))
-  can_split_cuts = not (@fail_below.is_single() and @pass_from.is_single())
-  if low < high and (not can_split_cuts or second_spread >= max(fail_spread, pass_spread)) {
+  if low < high and (@has_single_cuts() or second_spread >= max(fail_spread, pass_spread)) {
     return @split_second_after((low + high) / 2)
   }
 
-  if not can_split_cuts { return none }
-  if @pass_from.is_single() or (not @fail_below.is_single() and fail_spread > pass_spread) {
-    (lower, upper) = @fail_below.split_after(median(@fail_below, good))
+  @split_cuts(fail_spread > pass_spread, good, good)
+}
+
+// Splits a family that only its risks can rule out. The second batch comes first, because the bound
+// that allows no coin is loose for more than one size. Then it's the cut that can take the larger
+// share of a limit, on the lots that it would wrong.
+pub fn Family.split_by_risk(
+  self,
+  good: Distribution,
+  poor: Distribution,
+  request: Request,
+) -> (Family, Family)? {
+  claim @is_split_into(result)
+
+  if not @second_trays.is_single() {
+    return @split_second_after((@second_trays.low + @second_trays.high) / 2)
+  }
+
+  grower_share = spread(@fail_below, good) / F64(request.grower_risk)
+  buyer_share = spread(@pass_from, poor) / F64(request.buyer_risk)
+  @split_cuts(grower_share > buyer_share, good, poor)
+}
+
+fn Family.has_single_cuts(self) -> Bool { @fail_below.is_single() and @pass_from.is_single() }
+
+// Halves one span of cuts, by the chances that are given for it.
+fn Family.split_cuts(
+  self,
+  failing_matters_more: Bool,
+  for_failing: Distribution,
+  for_passing: Distribution,
+) -> (Family, Family)? {
+  if @has_single_cuts() { return none }
+  if @pass_from.is_single() or (not @fail_below.is_single() and failing_matters_more) {
+    (lower, upper) = @fail_below.split_after(median(@fail_below, for_failing))
     return (Family { ..self, fail_below: lower }, Family { ..self, fail_below: upper })
   }
 
-  (lower, upper) = @pass_from.split_after(median(@pass_from, good))
+  (lower, upper) = @pass_from.split_after(median(@pass_from, for_passing))
   (Family { ..self, pass_from: lower }, Family { ..self, pass_from: upper })
 }
 
@@ -107,12 +151,14 @@ fn Family.split_second_after(self, trays: Size) -> (Family, Family) {
 }
 
 // Returns how much the choice of a cut from this span can change the chance of a second batch.
-fn spread(cuts: Span, good: Distribution) -> F64 { good.below(cuts.high) - good.below(cuts.low) }
+fn spread(cuts: Span, counts: Distribution) -> F64 {
+  counts.below(cuts.high) - counts.below(cuts.low)
+}
 
 // Halving a span by chance keeps the many cuts in a far tail, which all act alike, in one family.
-fn median(cuts: Span, good: Distribution) -> Size {
+fn median(cuts: Span, counts: Distribution) -> Size {
   require cuts.low < cuts.high
 
-  halfway = good.below(cuts.low) + spread(cuts, good) / 2.0
-  last_where(cuts.low, cuts.high - 1, cut => good.below(cut) <= halfway)
+  halfway = counts.below(cuts.low) + spread(cuts, counts) / 2.0
+  last_where(cuts.low, cuts.high - 1, cut => counts.below(cut) <= halfway)
 }

@@ -104,7 +104,7 @@ pub fn best_plan(edit estimator: Estimator, single_stage: Plan?) -> Plan? {
     return single_stage
   }
 
-  var search = Search { request }
+  var search = Search { request, is_cramped: is_cramped(edit estimator, single_stage) }
   if single_stage is some(plan) { search.offer(edit estimator, plan) }
   if single_stage is none and not may_suffice(edit estimator, request.most_trays()) { return none }
 
@@ -135,6 +135,19 @@ pub fn best_plan(edit estimator: Estimator, single_stage: Plan?) -> Plan? {
   }
 
   search.best
+}
+
+// A bench with less room than this to spare may have many families that only a coin would save.
+const cramped_seeds = 64
+
+// Whether no plan could qualify on a slightly smaller bench. It only affects the search's speed.
+fn is_cramped(edit estimator: Estimator, single_stage: Plan?) -> Bool {
+  claim estimator.request == old estimator.request
+
+  request = estimator.request
+  fewer = request.most_trays() - cramped_seeds.ceil_div(request.tray)
+  if single_stage is some(plan) and plan.first <= fewer * request.tray { return false }
+  fewer < 1 or not may_suffice(edit estimator, fewer)
 }
 
 // Returns all the two-stage plans worth trying with this first batch, which mustn't be a test by
@@ -169,6 +182,7 @@ fn is_cheaper(one: Waiting, other: Waiting) -> Bool { one.least_average < other.
 
 type Search {
   request: Request,
+  is_cramped: Bool,
   waiting: Heap<Waiting> = Heap(),
   best: Plan? = none,
   to_beat: i128 = 0,  // at least the best plan's average. Only more is dropped, so ties are found.
@@ -287,10 +301,27 @@ fn Search.examine(edit self, edit estimator: Estimator, family: Family) {
     }
   }
 
-  if family.split(estimator.good_counts(family.first)) is some((one, other)) {
+  if @split(edit estimator, family) is some((one, other)) {
     @add(edit estimator, one)
     @add(edit estimator, other)
   }
+}
+
+fn Search.split(self, edit estimator: Estimator, family: Family) -> (Family, Family)? {
+  claim estimator.request == old estimator.request
+  claim if succeeds { family.is_split_into(result) }
+
+  good = estimator.good_counts(family.first)
+  if not @is_cramped or @may_drop_some_of(edit estimator, family) {
+    return family.split_by_cost(good)
+  }
+
+  family.split_by_risk(good, estimator.poor_counts(family.first), @request)
+}
+
+// Whether any of the family's plans costs more than the best so far.
+fn Search.may_drop_some_of(self, edit estimator: Estimator, family: Family) -> Bool {
+  @best is not none and estimator.least_average(family.dearest_plan(@request.tray)) > @to_beat
 }
 
 fn Search.offer(edit self, edit estimator: Estimator, plan: Plan) {
