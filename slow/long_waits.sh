@@ -5,3 +5,4 @@ set -eu
 top=$(dirname "$0")/..
 export PROGRAM="${PROGRAM:-$top/tmp/main}"
 "$top/test/tight_bench.py" --all
+"$top/test/roomy_bench.py" --all

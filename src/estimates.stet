@@ -21,8 +21,12 @@ type Batch {
   bounds: Frozen<BatchBounds>,
 }
 
+// A search may come to any number of batch sizes, and at ten thousand seeds each takes 80 KB.
+const most_kept_batches = 2_048
+
 // Keeps each batch size's distributions, since a search asks for the same ones many times.
 pub type Estimator { pub readonly request: Request, batches: Map<Size, Batch> }
+  claim @batches.size <= most_kept_batches
   claim every seeds, batch in @batches {
     batch.seeds == seeds and batch.bounds.are_for(@request, seeds)
   }
