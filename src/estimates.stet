@@ -21,17 +21,35 @@ type Batch {
   bounds: Frozen<BatchBounds>,
 }
 
+fn Batch.new(request: Request, seeds: Size) -> Batch {
+  claim if succeeds { result.is_of(request, seeds) }
+
+  good = Frozen.of(Distribution.new(seeds, request.good))
+  poor = Frozen.of(Distribution.new(seeds, request.poor))
+  Batch { seeds, good, poor, bounds: Frozen.of(BatchBounds.new(request, seeds)) }
+}
+
+spec fn Batch.is_of(self, request: Request, seeds: Int) -> Bool {
+  @seeds == seeds and @bounds.are_for(request, seeds)
+}
+
 // A search may come to any number of batch sizes, and at ten thousand seeds each takes 80 KB.
 const most_kept_batches = 2_048
 
-// Keeps each batch size's distributions, since a search asks for the same ones many times.
-pub type Estimator { pub readonly request: Request, batches: Map<Size, Batch> }
-  claim @batches.size <= most_kept_batches
-  claim every seeds, batch in @batches {
-    batch.seeds == seeds and batch.bounds.are_for(@request, seeds)
-  }
+// Keeps the distributions of the latest batch sizes, since a search asks for the same ones many
+// times. Once `recent` is full it becomes `older`, and what isn't asked for again is then dropped.
+pub type Estimator {
+  pub readonly request: Request,
+  recent: Map<Size, Batch>,
+  older: Map<Size, Batch>,
+}
+  claim @recent.size <= most_kept_batches / 2 and @older.size <= most_kept_batches / 2
+  claim every seeds, batch in @recent { batch.is_of(@request, seeds) }
+  claim every seeds, batch in @older { batch.is_of(@request, seeds) }
 
-pub fn Estimator.new(request: Request) -> Estimator { Estimator { request, batches: Map() } }
+pub fn Estimator.new(request: Request) -> Estimator {
+  Estimator { request, recent: Map(), older: Map() }
+}
 
 pub fn Estimator.sowing(edit self, first: Size, second: Size) -> Sowing {
   claim @request == old @request
@@ -73,16 +91,13 @@ pub fn Estimator.meets_second_batch_limit(edit self, plan: Plan) -> Bool {
 
 fn Estimator.batch(edit self, seeds: Size) -> Batch {
   claim @request == old @request
-  claim if succeeds {
-    result.seeds == seeds and result.bounds.are_for(@request, seeds)
-  }
+  claim if succeeds { result.is_of(@request, seeds) }
 
-  if @batches.get(seeds) is some(known) { return known }
+  if @recent.get(seeds) is some(known) { return known }
 
-  good = Frozen.of(Distribution.new(seeds, @request.good))
-  poor = Frozen.of(Distribution.new(seeds, @request.poor))
-  batch = Batch { seeds, good, poor, bounds: Frozen.of(BatchBounds.new(@request, seeds)) }
-  @batches[seeds] = batch
+  batch = @older.get(seeds) else Batch.new(@request, seeds)
+  if @recent.size == most_kept_batches / 2 { @older = replace(edit @recent, Map()) }
+  @recent[seeds] = batch
   batch
 }
 

@@ -1,6 +1,7 @@
 import big { Integer }
 import ./fraction { Fraction }
 import ./helpers { Draw, usual_request }
+import ./log_factorials { LogFactorials }
 import ./lower_bounds
 import ./request { Rate }
 
@@ -92,4 +93,16 @@ test "a risk that's over its limit by less than rounding can show is refused" {
   plan = Plan { first: 1, second: 30, fail_below: 1, pass_from: 2, total_to_pass: 1 }
   expect sowing.meets_limit(plan, :grower)
   expect not sowing.meets_limit(Plan { ..plan, total_to_pass: 2 }, :grower)
+}
+
+test "a batch that's asked for often is worked out once, however many others are dropped" {
+  var estimator = Estimator.new(usual_request)
+  _ = estimator.batch(1)
+  calls_for_each = LogFactorials.through.calls.size
+  for seeds in 2..=most_kept_batches + 2 {
+    expect estimator.batch(seeds).seeds == seeds and estimator.batch(1).seeds == 1
+  }
+
+  expect LogFactorials.through.calls.size == calls_for_each * (most_kept_batches + 2)
+  expect not estimator.recent.has(2) and not estimator.older.has(2)
 }

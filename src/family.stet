@@ -16,6 +16,25 @@ fn Span.split_after(self, last: Size) -> (Span, Span) {
   (Span { low: @low, high: last }, Span { low: last + 1, high: @high })
 }
 
+// Returns the number to split after that has the most factors of 2. Spans that are nearly alike
+// then share most of their ends, so that few sizes of batch have to be worked out.
+fn Span.roundest(self) -> Size {
+  require @low < @high
+
+  var step = 1
+  while @low.round_up(2 * step) < @high { step *= 2 }
+  @low.round_up(step)
+}
+
+// Returns a round number that's at least `high`, and over it by at most an eighth of the span.
+pub fn Span.round_ceiling(self) -> Size {
+  claim result >= @high
+
+  var step = 1
+  while 16 * step <= @high - @low { step *= 2 }
+  @high.round_up(step)
+}
+
 // The plans with this first batch, any choice from each span, and any pass mark on the total.
 pub data Family { first: Size, second_trays: Span, fail_below: Span, pass_from: Span }
   where first >= 1,
@@ -92,13 +111,13 @@ pub fn Family.split_by_cost(self, good: Distribution) -> (Family, Family)? {
   claim @is_split_into(result)
 
   (low, high) = (@second_trays.low, @second_trays.high)
-  if @is_sprawling() { return @split_second_after(2 * low) }
+  if @is_sprawling() { return @split_second() }
 
   always_sown = good.below(@pass_from.low) - good.below(@fail_below.high)
   second_spread = F64(high - low) / F64(low) * always_sown
   (fail_spread, pass_spread) = (spread(@fail_below, good), spread(@pass_from, good))
   if low < high and (@has_single_cuts() or second_spread >= max(fail_spread, pass_spread)) {
-    return @split_second_after((low + high) / 2)
+    return @split_second()
   }
 
   @split_cuts(fail_spread > pass_spread, good, good)
@@ -115,9 +134,7 @@ pub fn Family.split_by_risk(
 ) -> (Family, Family)? {
   claim @is_split_into(result)
 
-  if not @second_trays.is_single() {
-    return @split_second_after((@second_trays.low + @second_trays.high) / 2)
-  }
+  if not @second_trays.is_single() { return @split_second() }
 
   grower_share = spread(@fail_below, good) / F64(request.grower_risk)
   buyer_share = spread(@pass_from, poor) / F64(request.buyer_risk)
@@ -143,10 +160,13 @@ fn Family.split_cuts(
   (Family { ..self, pass_from: lower }, Family { ..self, pass_from: upper })
 }
 
-fn Family.split_second_after(self, trays: Size) -> (Family, Family) {
-  require @second_trays.low <= trays < @second_trays.high
+fn Family.split_second(self) -> (Family, Family) {
+  require not @second_trays.is_single()
 
-  (lower, upper) = @second_trays.split_after(trays)
+  // The lower part is never left sprawling.
+  Span { low, high } = @second_trays
+  last = Span { low, high: min(high, 2 * low + 1) }.roundest()
+  (lower, upper) = @second_trays.split_after(last)
   (Family { ..self, second_trays: lower }, Family { ..self, second_trays: upper })
 }
 

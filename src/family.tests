@@ -51,3 +51,15 @@ test "by risk, the second batch is settled first, and then the cut that wrongs m
   expect smaller.split_by_risk(good, poor, usual_request) is some((other, _))
     and other.pass_from == family.pass_from
 }
+
+expect Span { low: 1, high: 2 }.roundest() == 1
+expect Span { low: 4097, high: 7886 }.roundest() == 6144
+expect Span { low: 4097, high: 8192 }.roundest() == 6144
+expect Span { low: 4096, high: 8192 }.roundest() == 4096
+
+test "a round ceiling is near the span's end" (low: u16, width: u16) {
+  span = Span { low, high: Int(low) + width }
+  expect span.high <= span.round_ceiling() <= span.high + width / 8
+}
+
+expect Span { low: 8193, high: 15932 }.round_ceiling() == 16384

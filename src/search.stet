@@ -409,7 +409,9 @@ fn is_hopeless(edit estimator: Estimator, family: Family) -> Bool {
     }
   }
 
-  largest = estimator.sowing(family.first, family.second_trays.high * estimator.request.tray)
+  // The room that's left differs for each first batch, but a round size is likely to be known.
+  most_trays = family.second_trays.round_ceiling()
+  largest = estimator.sowing(family.first, most_trays * estimator.request.tray)
   if not largest.may_suffice(family.widest_cuts()) { return true }
 
   // That bound allows a coin, so it's loose at rates near 0% or 100%, where one count is very
