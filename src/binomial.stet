@@ -1,4 +1,5 @@
 // How many of a batch's seeds germinate, in floating point.
+import math
 import ./log_factorials { LogFactorials }
 import ./request { Rate, certain }
 
@@ -33,7 +34,8 @@ pub fn sums_to_one(chances: [F64], seeds: Int) -> Bool {
 pub type Distribution {
   pub readonly lowest: Int,
   pub readonly chances: List<F64>,  // of exactly `lowest`, `lowest` + 1 and so on
-  // Each tail is added up from its own end, so that a small one stays accurate.
+  // Each tail is added up from its own end, so that a small one stays accurate. Both lists run from
+  // `end()` down to `lowest`, as a second batch needs fewer seeds the more that the first gave.
   lower_tails: List<F64>,
   upper_tails: List<F64>,
 }
@@ -46,8 +48,8 @@ pub fn Distribution.new(seeds: Int, rate: Rate) -> Distribution {
   (lowest, chances) = likely_chances(seeds, rate)
   if not sums_to_one(chances, seeds) { fail Unreliable.wrong_sum(seeds, chances.sum()) }
 
-  lower_tails = running_sums(chances)
-  upper_tails = running_sums(chances.reversed()).reversed()
+  lower_tails = running_sums(chances).reversed()
+  upper_tails = running_sums(chances.reversed())
   Distribution { lowest, chances, lower_tails, upper_tails }
 }
 
@@ -55,18 +57,50 @@ pub fn Distribution.new(seeds: Int, rate: Rate) -> Distribution {
 pub fn Distribution.end(self) -> Int { @lowest + @chances.size }
 
 // Returns the chance that fewer than `count` seeds germinate.
-pub fn Distribution.below(self, count: Int) -> F64 { @lower_tails[@kept_below(count)] }
+pub fn Distribution.below(self, count: Int) -> F64 { @lower_tails[@kept_from(count)] }
 
 // Returns the chance that `count` seeds or more germinate.
-pub fn Distribution.at_least(self, count: Int) -> F64 { @upper_tails[@kept_below(count)] }
+pub fn Distribution.at_least(self, count: Int) -> F64 { @upper_tails[@kept_from(count)] }
+
+// Returns the chance that the count is in `from..to`, and a second batch leaves it below `total`.
+pub fn Distribution.then_below(self, from: Int, to: Int, second: Distribution, total: Int) -> F64 {
+  @weigh(from, to, second.lower_tails, total - second.end())
+}
+
+// Returns the chance that the count is in `from..to`, and a second batch brings it to `total`.
+pub fn Distribution.then_at_least(
+  self,
+  from: Int,
+  to: Int,
+  second: Distribution,
+  total: Int,
+) -> F64 {
+  @weigh(from, to, second.upper_tails, total - second.end())
+}
+
+// Adds up a value for each count in `from..to`, weighted by its chance. `values[0]` is for the
+// count `origin`, and a count that's off either end of the list has the value at that end.
+fn Distribution.weigh(self, from: Int, to: Int, values: [F64], origin: Int) -> F64 {
+  (lowest, chances) = @between(from, to)
+  start = (origin - lowest).clamp(0, chances.size)
+  end = (origin + values.size - lowest).clamp(0, chances.size)
+  skipped = (lowest - origin).clamp(0, values.size)
+
+  var sum = math.dot(chances[start..end], values[skipped..skipped + end - start])
+  if start > 0 { sum += math.sum(chances[..start]) * values[0] }
+  if end < chances.size { sum += math.sum(chances[end..]) * values[values.size - 1] }
+  sum
+}
 
 // Returns the chances of the counts in `from..to` that are kept, and the first of those counts.
-pub fn Distribution.between(self, from: Int, to: Int) -> (Int, [F64]) {
+fn Distribution.between(self, from: Int, to: Int) -> (Int, [F64]) {
   require from <= to
 
   start = @kept_below(from)
   (@lowest + start, @chances[start..@kept_below(to)])
 }
+
+fn Distribution.kept_from(self, count: Int) -> Int { @chances.size - @kept_below(count) }
 
 fn Distribution.kept_below(self, count: Int) -> Int { (count - @lowest).clamp(0, @chances.size) }
 

@@ -12,6 +12,22 @@ test "three seeds at 90%, worked by hand" {
   expect counts.between(1, 3) == (1, counts.chances[1..3])
 }
 
+test "two batches together give what's added up one count at a time" {
+  (first, second) = (Distribution.new(600, 70), Distribution.new(each(0, 5, 600), 70))
+  (from, to) = each((0, 601), (0, 100), (400, 430), (420, 420))
+  total = each(0, 300, 423, 840, 1000, 1201)
+  var below = 0.0, at_least = 0.0
+  for at, chance in first.chances {
+    count = first.lowest + at
+    if not (from <= count < to) { continue }
+    below += chance * second.below(total - count)
+    at_least += chance * second.at_least(total - count)
+  }
+
+  expect is_close(first.then_below(from, to, second, total), below)
+  expect is_close(first.then_at_least(from, to, second, total), at_least)
+}
+
 test "a rate of 0% or 100% gives one count" {
   expect Distribution.new(50, 0).below(1) == 1.0 and Distribution.new(50, 0).at_least(1) == 0.0
   expect Distribution.new(50, 100).below(50) == 0.0 and Distribution.new(50, 100).below(51) == 1.0

@@ -257,6 +257,7 @@ pub fn Sowing.may_suffice(self, cuts: Cuts) -> Bool {
 
   mark = @highest_possible_mark(cuts)
   mark == @unreachable_mark()
+    or @is_well_within_limit(@plan(cuts, mark), :buyer)
     or not @bounds.mix_breaks_limits(@plan(cuts, mark), @plan(cuts, mark + 1))
 }
 
@@ -273,7 +274,10 @@ pub fn Sowing.may_have_plan(self, other_end: Sowing, lenient: Cuts, strict: Cuts
   mark = @highest_possible_mark(lenient)
   other_mark = @mark_for(other_end.second.seeds, mark)
   if other_mark > other_end.unreachable_mark() { return true }
-  if not other_end.bounds.breaks_limit(other_end.plan(strict, other_mark), :buyer) { return true }
+
+  too_low = other_end.plan(strict, other_mark)
+  if other_end.is_well_within_limit(too_low, :buyer) { return true }
+  if not other_end.bounds.breaks_limit(too_low, :buyer) { return true }
   if mark < @unreachable_mark() and not @bounds.breaks_limit(@plan(lenient, mark + 1), :grower) {
     return true
   }
@@ -419,18 +423,11 @@ fn Sowing.loose_limit(self, party: Party) -> F64 { @limit(party) * (1.0 + @margi
 
 // Only positive terms are added up, so the error stays small beside the risk itself.
 fn Sowing.risk(self, party: Party, cuts: Cuts, total_to_pass: Size) -> F64 {
+  Cuts { fail_below, pass_from } = cuts
   match party {
-    :grower => @first.good.below(cuts.fail_below)
-      + weigh_undecided(@first.good, cuts, count => @second.good.below(total_to_pass - count))
-    :buyer => @first.poor.at_least(cuts.pass_from)
-      + weigh_undecided(@first.poor, cuts, count => @second.poor.at_least(total_to_pass - count))
+    :grower => @first.good.below(fail_below)
+      + @first.good.then_below(fail_below, pass_from, @second.good, total_to_pass)
+    :buyer => @first.poor.at_least(pass_from)
+      + @first.poor.then_at_least(fail_below, pass_from, @second.poor, total_to_pass)
   }
-}
-
-// Adds up a value over the first counts that call for a second batch, weighted by their chances.
-fn weigh_undecided(first: Distribution, cuts: Cuts, value: fn(Int) -> F64) -> F64 {
-  (lowest, chances) = first.between(cuts.fail_below, cuts.pass_from)
-  var sum = 0.0
-  for at, chance in chances { sum += chance * value(lowest + at) }
-  sum
 }
