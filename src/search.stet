@@ -252,7 +252,32 @@ fn Search.add(edit self, edit estimator: Estimator, family: Family) {
   if @is_too_dear(edit estimator, family) { return }
   if sows_again_too_often(edit estimator, family) { return }
   least_average = estimator.least_average(family.cheapest_plan(@request.tray))
-  @waiting.push(Waiting { family, least_average }, is_cheaper)
+  @waiting.push(Waiting { family: @trim(edit estimator, family), least_average }, is_cheaper)
+}
+
+// Drops the widest cuts, where they're too dear whatever else is chosen. What's left has less room
+// to meet the limits in, and so is ruled out sooner.
+fn Search.trim(self, edit estimator: Estimator, family: Family) -> Family {
+  proved require estimator.request == @request
+  claim estimator.request == old estimator.request
+  claim if succeeds {
+    every other: Plan {
+      if family.has_plan(other, @request.tray) {
+        result.has_plan(other, @request.tray) or @has_matched(other)
+      }
+    }
+  }
+
+  (failing, passing) = (family.fail_below, family.pass_from)
+  low = last_where(failing.low, failing.high, cut => {
+    @is_too_dear(edit estimator, Family { ..family, fail_below: Span { ..failing, high: cut - 1 } })
+  })
+
+  high = last_where(passing.low, passing.high, cut => {
+    not @is_too_dear(edit estimator, Family { ..family, pass_from: Span { ..passing, low: cut } })
+  })
+
+  Family { ..family, fail_below: Span { ..failing, low }, pass_from: Span { ..passing, high } }
 }
 
 fn Search.take_cheapest(edit self) -> Family {

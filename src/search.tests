@@ -1,3 +1,4 @@
+import ./estimates { Cuts }
 import ./helpers { usual_request }
 import ./model { SmallRequest }
 import ./request { Request }
@@ -95,4 +96,25 @@ test "a published plan is matched or beaten" {
   request = Request { good: 95, poor: 75, grower_risk: 5, buyer_risk: 20, tray: 1, bench: 17 }
   simon = Plan { first: 9, second: 8, fail_below: 0, pass_from: 9, total_to_pass: 15 }
   expect best_for(request) == Plan { ..simon, fail_below: 7 }
+}
+
+test "a family is trimmed to the cuts that could still match the best plan" {
+  var estimator = Estimator.new(usual_request)
+  var search = Search { request: usual_request, is_cramped: false }
+  family = Family {
+    first: 50,
+    second_trays: Span { low: 3, high: 6 },
+    fail_below: Span { low: 0, high: 41 },
+    pass_from: Span { low: 45, high: 51 },
+  }
+
+  expect search.trim(edit estimator, family) == family
+
+  // A good lot needs a second batch 37.5% of the time with these cuts, and 35.9% with the
+  // narrowest. Failing below 39 makes it 38.1%, and passing from 46 makes it 54.4% or more.
+  best = Plan { first: 50, second: 75, fail_below: 40, pass_from: 45, total_to_pass: 107 }
+  search.offer(edit estimator, best)
+  trimmed = search.trim(edit estimator, family)
+  expect trimmed.widest_cuts() == Cuts.of(best)
+  expect trimmed.narrowest_cuts() == family.narrowest_cuts()
 }
