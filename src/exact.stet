@@ -3,6 +3,7 @@
 import big { Integer, power }
 import ./fraction { Fraction }
 import ./odds { Odds, all_germinate, neighbors_ratio, no_count_is_negative, none_can_germinate }
+import ./odds { reversing_mirrors }
 import ./plan { Plan }
 import ./promise
 import ./request { Party, Rate, Request }
@@ -72,6 +73,12 @@ fn pass_chance(plan: Plan, odds: Odds) -> Fraction {
   claim result.denominator.value() == promise.all_weight(plan, odds)
 
   Plan { first, second, fail_below, pass_from, total_to_pass } = plan
+  if is_toss_up(plan, odds) {
+    proof toss_up_passes_half(plan, odds)
+    numerator = total_weight(odds, first - 1)
+    return Fraction { numerator, denominator: total_weight(odds, first) }
+  }
+
   first_tails = upper_tails(odds, first, fail_below, pass_from)
   second_tails = upper_tails(odds, second, total_to_pass - pass_from, total_to_pass - fail_below)
 
@@ -88,6 +95,23 @@ fn pass_chance(plan: Plan, odds: Odds) -> Fraction {
 
   proof promise.early_failures_add_nothing(plan, odds, 0)
   Fraction { numerator: passing, denominator: total_weight(odds, first + second) }
+}
+
+// At a rate of 50%, just half of the lots have most of an odd number of seeds come up. If a limit
+// is 50% too, that's a close call at every other size of batch, and adding each up would be slow.
+fn is_toss_up(plan: Plan, odds: Odds) -> Bool {
+  odds == Odds { germinated: 1, dormant: 1 }
+    and plan.second == 0
+    and 2 * plan.pass_from == plan.first + 1
+}
+
+proof fn toss_up_passes_half(plan: Plan, odds: Odds) {
+  require is_toss_up(plan, odds)
+  claim promise.passing_weight(plan, odds, 0) == power(2, plan.first - 1)
+
+  promise.early_failures_add_nothing(plan, odds, 0)
+  promise.early_passes_are_a_tail(plan, odds, plan.pass_from)
+  reversing_mirrors(odds, plan.first, plan.pass_from)
 }
 
 // Returns the weight of at least `low` seeds germinating, then of at least `low` + 1, and so on

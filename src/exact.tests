@@ -44,3 +44,11 @@ test "the figures match following the plan for every fate of every seed" (
   expect pass_chance(plan, Odds.of(rate)).compare(Fraction.of(passing, 10.pow(seeds))) == 0
   expect average_seeds(plan, rate).compare(Fraction.of(sown, 10.pow(seeds))) == 0
 }
+
+test "at 50%, a pass mark near the middle gives what its tail adds up to" {
+  (odds, seeds) = (Odds.of(50), each(1, 2, 3, 200, 201))
+  mark = seeds / 2 + each(0, 1, 2)
+  tail = upper_tails(odds, seeds, mark, mark)[0]
+  chance = Fraction { numerator: tail, denominator: total_weight(odds, seeds) }
+  expect pass_chance(Plan.single_stage(seeds, mark), odds).compare(chance) == 0
+}
