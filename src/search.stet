@@ -362,7 +362,7 @@ fn Search.offer(edit self, edit estimator: Estimator, plan: Plan) {
     }
   }
 
-  if @best is some(best) and not is_better(plan, best, @request) { return }
+  if @best is some(best) and not is_better(edit estimator, plan, best) { return }
 
   @to_beat = estimator.most_average(plan)
   @best = plan
@@ -466,8 +466,19 @@ fn cheapest_member(edit estimator: Estimator, family: Family) -> Plan? {
   smallest.qualifying_plan(family.narrowest_cuts())
 }
 
-fn is_better(plan: Plan, other: Plan, request: Request) -> Bool {
-  claim if result { is_no_dearer(plan, other, request) } else { is_no_dearer(other, plan, request) }
+fn is_better(edit estimator: Estimator, plan: Plan, other: Plan) -> Bool {
+  spec asked = old estimator.request
+  claim estimator.request == asked
+  claim if succeeds {
+    if result { is_no_dearer(plan, other, asked) } else { is_no_dearer(other, plan, asked) }
+  }
+
+  request = estimator.request
+  (most, others_least) = (estimator.most_average(plan), estimator.least_average(other))
+  if most < others_least {
+    proof bounds_put_in_order(plan, other, request, most, others_least)
+    return true
+  }
 
   order = exact.average_seeds(plan, request.good).compare(exact.average_seeds(other, request.good))
   order < 0 or (order == 0 and tie_rank(plan) < tie_rank(other))
