@@ -122,19 +122,60 @@ fn upper_tails(odds: Odds, seeds: Size, low: Int, high: Int) -> List<Integer> {
   claim every at in 0..result.size { result[at].value() == odds.at_least(seeds, low + at) }
 
   var tails = List<Integer>(), weight = Integer.from_int(0), tail = Integer.from_int(0)
-  for count in reverse low..max(high, seeds) + 1 {
+  var count = max(high, seeds) + 1
+  while count > low {
     // Between passes, these stand at the lowest count that has been added.
-    invariant weight.value() == odds.exactly(seeds, count)
+    invariant count >= low and weight.value() == odds.exactly(seeds, count)
     invariant tail.value() == odds.at_least(seeds, count)
     invariant tails.size == max(high + 1 - count, 0)
     invariant every at in 0..tails.size { tails[at].value() == odds.at_least(seeds, high - at) }
 
-    weight = weight_of(odds, seeds, count, weight)
-    tail = tail.add(weight)
-    if count <= high { tails.push(tail) }
+    if odds.germinated > 0 and max(high, 0) + leap_counts < count <= seeds {
+      (landing, passed) = leap(odds, seeds, count, count - leap_counts, weight)
+      (count, weight, tail) = (count - leap_counts, landing, tail.add(passed))
+    } else {
+      count -= 1
+      weight = weight_of(odds, seeds, count, weight)
+      tail = tail.add(weight)
+      if count <= high { tails.push(tail) }
+    }
   }
 
   tails.reversed()
+}
+
+// A long division is slow, so this many counts share one where their own tails aren't wanted.
+const leap_counts = 64
+
+// Given the weight of the count `from`, returns that of the lower count `to`, and that of all the
+// counts in `to..from` together.
+fn leap(odds: Odds, seeds: Size, from: Size, to: Size, weight: Integer) -> (Integer, Integer) {
+  proved require to <= from <= seeds and odds.germinated > 0
+  proved require weight.value() == odds.exactly(seeds, from)
+  claim result.0.value() == odds.exactly(seeds, to)
+  claim result.1.value() == odds.at_least(seeds, to) - odds.at_least(seeds, from)
+
+  // The latest count's weight, and the sum so far, are these multiples of `weight` over `divisor`.
+  var latest = Integer.from_int(1), sum = Integer.from_int(0), divisor = Integer.from_int(1)
+  for count in reverse to..from {
+    invariant divisor.value() > 0
+    invariant odds.exactly(seeds, count) * divisor.value() == weight.value() * latest.value()
+    invariant (odds.at_least(seeds, count) - odds.at_least(seeds, from)) * divisor.value()
+      == weight.value() * sum.value()
+
+    proof neighbors_ratio(odds, seeds, count)
+    fall = (seeds - count) * odds.germinated
+    latest = latest.mul_int((count + 1) * odds.dormant)
+    sum = sum.mul_int(fall).add(latest)
+    divisor = divisor.mul_int(fall)
+  }
+
+  (quotient(weight.mul(latest), divisor), quotient(weight.mul(sum), divisor))
+}
+
+fn quotient(dividend: Integer, divisor: Integer) -> Integer {
+  division = dividend.div_rem_floor(divisor) else panic("the divisor's factors are all positive")
+  division.quotient
 }
 
 // Returns the weight of exactly `count` seeds germinating, given that of one more.
@@ -153,7 +194,5 @@ fn weight_of(odds: Odds, seeds: Size, count: Int, one_more: Integer) -> Integer 
 
   proof neighbors_ratio(odds, seeds, count)
   divisor = Integer.from_int((seeds - count) * odds.germinated)
-  division = one_more.mul_int((count + 1) * odds.dormant).div_rem_floor(divisor)
-    else panic("both factors of the divisor are positive")
-  division.quotient
+  quotient(one_more.mul_int((count + 1) * odds.dormant), divisor)
 }

@@ -52,3 +52,10 @@ test "at 50%, a pass mark near the middle gives what its tail adds up to" {
   chance = Fraction { numerator: tail, denominator: total_weight(odds, seeds) }
   expect pass_chance(Plan.single_stage(seeds, mark), odds).compare(chance) == 0
 }
+
+test "a tail is the same after leaps as it is a count at a time" {
+  (odds, seeds) = (Odds.of(each(0, 0.0001, 50, 66.6667, 100)), 3 * leap_counts)
+  count = each(-1, 0, 1, leap_counts - 1, leap_counts, 2 * leap_counts - 1, 2 * leap_counts)
+  by_steps = upper_tails(odds, seeds, count, seeds)[0]
+  expect upper_tails(odds, seeds, count, count)[0].compare(by_steps) == 0
+}
