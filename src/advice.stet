@@ -60,9 +60,6 @@ fn finish(edit estimator: Estimator, found: Plan) -> Plan {
 proof fn mark_costs_no_seeds(cheapest: Plan, plan: Plan, request: Request) {
   require is_cheapest(cheapest, request), differs_only_in_mark(cheapest, plan)
   claim is_cheapest(plan, request)
-
-  promise.seeds_by_tails(cheapest, Odds.of(request.good))
-  promise.seeds_by_tails(plan, Odds.of(request.good))
 }
 
 fn qualifies(plan: Plan, request: Request) -> Bool {

@@ -109,7 +109,6 @@ proof fn toss_up_passes_half(plan: Plan, odds: Odds) {
   require is_toss_up(plan, odds)
   claim promise.passing_weight(plan, odds, 0) == power(2, plan.first - 1)
 
-  promise.early_failures_add_nothing(plan, odds, 0)
   promise.early_passes_are_a_tail(plan, odds, plan.pass_from)
   reversing_mirrors(odds, plan.first, plan.pass_from)
 }

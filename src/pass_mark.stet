@@ -99,10 +99,7 @@ proof fn next_mark_takes_over(plan: Plan, next: Plan, request: Request) {
       larger_share(next, request) <= larger_share(other, request)
     }
   } by {
-    if other.final_mark() == next.final_mark() {
-      raising_shifts_the_shares(other, next, request)
-      raising_shifts_the_shares(next, other, request)
-    }
+    if other.final_mark() == next.final_mark() { raising_shifts_the_shares(other, next, request) }
   }
 }
 

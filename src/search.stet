@@ -123,8 +123,6 @@ pub fn best_plan(edit estimator: Estimator, single_stage: Plan?) -> Plan? {
   // A cheap plan rules out most others at a glance, so a sample of sizes goes ahead to find one.
   stride = too_many_trays.isqrt()
   for sample in reverse 1..too_many_trays / stride {
-    invariant search.has_matched_all_but(1, too_many_trays)
-
     search.try_first_batch(edit estimator, sample * stride)
   }
 
