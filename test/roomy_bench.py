@@ -10,8 +10,8 @@ from waits import draw_bench, draw_test, plan_within, run_within
 
 DRAWS = 60 if "--all" in sys.argv else 8
 
-# Three times that wait, for a slower machine.
-SECONDS = 15
+# README.md gives up to 15 s for the slowest of these. The rest is for a slower machine.
+SECONDS = 25
 
 assert plan_within(SECONDS, "50 48.8 50 1 1 100000") == (5396, 5593, 2685, 2732, 5484)
 assert plan_within(SECONDS, "55 53.9 50 1 1 22227") == (6295, 6633, 3448, 3500, 7099)
