@@ -1,5 +1,5 @@
 #!/bin/sh
-# Times many more large requests than the gate does, in about five minutes. Run `stet build` first.
+# Times many more large requests than the gate does, in about ten minutes. Run `stet build` first.
 set -eu
 
 top=$(dirname "$0")/..
