@@ -2,12 +2,12 @@
 import server/scenarios
 import ./helpers { usual_request }
 import ./request { Request }
-import ./whole_cards { Card, expect_card, large_tray_card, large_tray_request, usual_card }
+import ./whole_cards { Card, expect_card, large_tray_card, large_tray_request }
+import ./whole_cards { no_single_stage, usual_card }
 
 // --clear-bench
 
 const cleared_request = Request { ..usual_request, bench: 3, clear_bench: true }
-const no_single_stage = "No single-stage test fits on this bench."
 
 test "a bench that's cleared only has to hold one batch at a time" with scenarios {
   expect_card(cleared_request, Card {
@@ -49,6 +49,33 @@ const perfect_card = Card {
 
 test "on a bench that's cleared, even a perfect lot may need two batches" with scenarios {
   expect_card(perfect_request, perfect_card)
+}
+
+test "if a poor lot never germinates, step 1 has no row that fails it" with scenarios {
+  request = Request { ..cleared_request, good: 10, poor: 0, buyer_risk: 5, tray: 3, bench: 6 }
+  expect_card(request, Card {
+    heading: "GERMINATION TEST: good lot 10%, poor lot 0%",
+    first_step: """
+      1. Sow 12 seeds (4 trays). Count the seeds that germinate.
+                 0  SOW a second batch (step 2)
+           1 to 12  PASS the lot
+      """,
+    second_step: """
+      2. Clear the bench. Sow another 18 seeds (6 trays). Add its count to the first.
+                 0  FAIL the lot
+           1 to 30  PASS the lot
+      """,
+    risks: """
+      Grower's risk (a good lot fails)  4.2392%  limit 5%
+      Buyer's risk (a poor lot passes)  0.0000%  limit 5%
+      """,
+    averages: """
+      On average  Seeds  Trays    Second batch
+      Good lot     17.1   5.69   28.2% of lots
+      Poor lot     30.0  10.00  100.0% of lots
+      """,
+    comparison: no_single_stage,
+  })
 }
 
 // --second-batch-limit

@@ -72,6 +72,7 @@ test "a request that makes no sense is refused" with scenarios {
     expect_refusal(usual_with("--poor", "-1"), "--poor: {not_a_rate}")
     expect_refusal(usual_with("--good", "nan"), "--good {not_a_number}")
     expect_refusal(usual_with("--poor", "90"), "--poor has to be below --good")
+    expect_refusal(usual_with("--good", "80"), "--poor has to be below --good")
     expect_refusal(usual_with("--grower-risk", "0"), "--grower-risk: {not_a_risk}")
     expect_refusal(usual_with("--buyer-risk", "100"), "--buyer-risk: {not_a_risk}")
     expect_refusal(usual_with("--tray", "0"), "--tray: has to be at least 1")

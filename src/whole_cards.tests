@@ -72,6 +72,83 @@ test "when one tray is enough, the card has one step" with scenarios {
   })
 }
 
+test "risks that are exactly at their limits meet them" with scenarios {
+  request = Request { ..usual_request, grower_risk: 19, buyer_risk: 64, tray: 2, bench: 1 }
+  expect_card(request, Card {
+    heading: "GERMINATION TEST: good lot 90%, poor lot 80%",
+    first_step: """
+      1. Sow 2 seeds (1 tray). Count the seeds that germinate.
+           0 to 1  FAIL the lot
+                2  PASS the lot
+      """,
+    risks: """
+      Grower's risk (a good lot fails)  19.0000%  limit 19%
+      Buyer's risk (a poor lot passes)  64.0000%  limit 64%
+      """,
+  })
+}
+
+pub const no_single_stage = "No single-stage test fits on this bench."
+
+test "two stages may fit on a bench that's too small for one" with scenarios {
+  request = Request { ..usual_request, tray: 1, bench: 107 }
+  expect_card(request, Card {
+    heading: usual_card.heading,
+    first_step: """
+      1. Sow 101 seeds (101 trays). Count the seeds that germinate.
+             0 to 85  FAIL the lot
+            86 to 88  SOW a second batch (step 2)
+           89 to 101  PASS the lot
+      """,
+    second_step: """
+      2. Sow another 6 seeds (6 trays). Add its count to the first.
+             0 to 90  FAIL the lot
+           91 to 107  PASS the lot
+      """,
+    risks: """
+      Grower's risk (a good lot fails)  4.8054%  limit 5%
+      Buyer's risk (a poor lot passes)  9.9916%  limit 10%
+      """,
+    averages: """
+      On average  Seeds   Trays   Second batch
+      Good lot    102.0  101.99  16.5% of lots
+      Poor lot    101.6  101.58   9.6% of lots
+      """,
+    comparison: no_single_stage,
+  })
+}
+
+test "a rate of 50% with a grower's risk of 50% gets its card" with scenarios {
+  request = Request { good: 50, poor: 35, grower_risk: 50, buyer_risk: 1, tray: 1, bench: 70 }
+  expect_card(request, Card {
+    heading: "GERMINATION TEST: good lot 50%, poor lot 35%",
+    first_step: """
+      1. Sow 32 seeds (32 trays). Count the seeds that germinate.
+            0 to 14  FAIL the lot
+           15 to 18  SOW a second batch (step 2)
+           19 to 32  PASS the lot
+      """,
+    second_step: """
+      2. Sow another 34 seeds (34 trays). Add its count to the first.
+            0 to 32  FAIL the lot
+           33 to 66  PASS the lot
+      """,
+    risks: """
+      Grower's risk (a good lot fails)  49.5086%  limit 50%
+      Buyer's risk (a poor lot passes)   0.9852%  limit 1%
+      """,
+    averages: """
+      On average  Seeds  Trays   Second batch
+      Good lot     49.4  49.45  51.3% of lots
+      Poor lot     35.7  35.66  10.8% of lots
+      """,
+    comparison: """
+      A single-stage test takes 57 seeds (57 trays), and passes at 29 or more.
+      For a good lot, this plan saves 7.6 seeds on average (13.3%).
+      """,
+  })
+}
+
 pub const large_tray_request = Request { ..usual_request, tray: 400, bench: 1 }
 
 pub const large_tray_card = Card {
