@@ -1,5 +1,5 @@
 // The answer to a request: the search's plan, once it has its final pass mark and has been checked.
-import ./estimates { Estimator }
+import ./batch_cache { BatchCache }
 import ./exact
 import ./odds { Odds }
 import ./pass_mark { with_fairest_mark }
@@ -8,6 +8,7 @@ import ./promise { differs_only_in_mark }
 import ./promise { has_fairest_mark, is_cheapest, is_smallest_single_stage, keeps_promise }
 import ./request { Request }
 import ./search
+import ./sowing { Sowing }
 
 pub type Advice {
   pub readonly request: Request,
@@ -29,13 +30,13 @@ pub fn advise(request: Request) -> Advice? {
     every plan: Plan { not keeps_promise(plan, request) }
   }
 
-  var estimator = Estimator.new(request)
-  smallest = search.best_single_stage(edit estimator)
-  cheapest = try search.best_plan(edit estimator, smallest)
-  plan = finish(edit estimator, cheapest)
+  var batches = BatchCache.new(request)
+  smallest = search.best_single_stage(edit batches)
+  cheapest = try search.best_plan(edit batches, smallest)
+  plan = finish(edit batches, cheapest)
   var single_stage: Plan? = none
   if smallest is some(single) {
-    single_stage = if single == cheapest { plan } else { finish(edit estimator, single) }
+    single_stage = if single == cheapest { plan } else { finish(edit batches, single) }
   }
 
   proof mark_costs_no_seeds(cheapest, plan, request)
@@ -43,17 +44,17 @@ pub fn advise(request: Request) -> Advice? {
 }
 
 // Gives one of the search's plans its final pass mark, and checks it.
-fn finish(edit estimator: Estimator, found: Plan) -> Plan {
-  spec request = old estimator.request
-  claim estimator.request == request
+fn finish(edit batches: BatchCache, found: Plan) -> Plan {
+  spec request = old batches.request
+  claim batches.request == request
   claim if succeeds { differs_only_in_mark(found, result) }
   claim if succeeds {
     keeps_promise(result, request) and has_fairest_mark(result, request)
   }
 
-  guess = estimator.sowing(found.first, found.second).balancing_mark(found)
-  plan = with_fairest_mark(found, estimator.request, guess)
-  if not qualifies(plan, estimator.request) { panic("the search's plan fails the exact check") }
+  guess = Sowing.new(edit batches, found.first, found.second).balancing_mark(found)
+  plan = with_fairest_mark(found, batches.request, guess)
+  if not qualifies(plan, batches.request) { panic("the search's plan fails the exact check") }
   plan
 }
 

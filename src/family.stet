@@ -1,8 +1,7 @@
 // Families of two-stage plans, which the search rules out or splits as a whole.
 import ./binomial { Distribution }
 import ./bisect { last_where }
-import ./estimates { Cuts }
-import ./plan { Plan }
+import ./plan { Cuts, Plan }
 import ./request { Request }
 
 // The numbers from `low` through `high`.

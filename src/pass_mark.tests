@@ -1,7 +1,8 @@
-import ./estimates { Estimator }
+import ./batch_cache { BatchCache }
 import ./helpers { Draw, usual_request }
 import ./model { SmallRequest }
 import ./request { Rate, Risk }
+import ./sowing { Sowing }
 
 type Tenths = Int where 0 <= it <= 10
 type Hundredths = Int where 1 <= it <= 99
@@ -27,10 +28,10 @@ test "the estimate is a close guess, however small the risks are" {
   risks: (Risk, Risk) = each((5, 10), (0.0001, 90), (90, 0.0001))
   ((good, poor), (grower_risk, buyer_risk)) = (rates, risks)
   request = Request { ..usual_request, good, poor, grower_risk, buyer_risk }
-  var estimator = Estimator.new(request)
+  var batches = BatchCache.new(request)
   for seeds in [1_000, 3_000, 4_000, 6_000] {
     plan = Plan.single_stage(seeds, 0)
-    guess = estimator.sowing(seeds, 0).balancing_mark(plan)
+    guess = Sowing.new(edit batches, seeds, 0).balancing_mark(plan)
     expect (with_fairest_mark(plan, request, guess).final_mark() - guess).abs() <= 2
   }
 }

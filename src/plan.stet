@@ -48,3 +48,16 @@ pub fn Plan.fits_bench(self, request: Request) -> Bool {
   most_at_once = if request.clear_bench { max(@first, @second) } else { @most_seeds() }
   is_in_whole_trays and most_at_once <= request.bench_seeds()
 }
+
+// The first batch's counts that decide a lot, as in a Plan.
+pub data Cuts { fail_below: Size, pass_from: Size }
+
+pub fn Cuts.of(plan: Plan) -> Cuts {
+  Cuts { fail_below: plan.fail_below, pass_from: plan.pass_from }
+}
+
+// Whether the plan's cuts are no lower than the lenient ones, and no higher than the strict ones.
+pub spec fn cuts_between(plan: Plan, lenient: Cuts, strict: Cuts) -> Bool {
+  lenient.fail_below <= plan.fail_below <= strict.fail_below
+    and lenient.pass_from <= plan.pass_from <= strict.pass_from
+}

@@ -9,8 +9,8 @@
 // is no dearer, or the plan is in a family that's waiting.
 import ./average_bounds { averages_at_most, bounds_put_in_order, first_batch_is_always_sown }
 import ./average_bounds { sowing_more_is_dearer }
+import ./batch_cache { BatchCache }
 import ./bisect { last_where }
-import ./estimates { Estimator }
 import ./exact
 import ./family { Family, Span }
 import ./odds { Odds }
@@ -19,22 +19,23 @@ import ./plan { Plan }
 import ./promise { is_cheapest, is_no_dearer, is_smallest_single_stage, keeps_promise }
 import ./request { Request }
 import ./second_batch { sowing_less_keeps_the_limit }
+import ./sowing { Sowing }
 
 // Returns the smallest single-stage test that meets both limits and fits the bench.
-pub fn best_single_stage(edit estimator: Estimator) -> Plan? {
-  claim estimator.request == old estimator.request
-  claim if succeeds { is_smallest_single_stage(result, estimator.request) }
+pub fn best_single_stage(edit batches: BatchCache) -> Plan? {
+  claim batches.request == old batches.request
+  claim if succeeds { is_smallest_single_stage(result, batches.request) }
 
-  request = estimator.request
+  request = batches.request
 
   // One more tray can spoil a test, since counts are whole numbers. So each size has to be tried.
-  for trays in (try fewest_conceivable_trays(edit estimator))..request.bench + 1 {
+  for trays in (try fewest_conceivable_trays(edit batches))..request.bench + 1 {
     invariant every other: Plan {
       if other.second == 0 and keeps_promise(other, request) { other.first / request.tray >= trays }
     }
 
     seeds = trays * request.tray
-    cuts = estimator.sowing(seeds, 0).boldest_cuts()
+    cuts = Sowing.new(edit batches, seeds, 0).boldest_cuts()
     if cuts.pass_from <= cuts.fail_below { return Plan.single_stage(seeds, cuts.fail_below) }
   }
 
@@ -43,27 +44,27 @@ pub fn best_single_stage(edit estimator: Estimator) -> Plan? {
 
 // No test of any kind meets both limits with fewer trays than this in all. Returns none if the
 // whole bench is too few. It doubles its way up, so that a huge bench costs nothing.
-fn fewest_conceivable_trays(edit estimator: Estimator) -> Size? {
-  claim estimator.request == old estimator.request
+fn fewest_conceivable_trays(edit batches: BatchCache) -> Size? {
+  claim batches.request == old batches.request
   claim if succeeds {
     if result is some(trays) {
-      trays <= estimator.request.bench and are_too_few(trays - 1, estimator.request)
+      trays <= batches.request.bench and are_too_few(trays - 1, batches.request)
     } else {
-      are_too_few(estimator.request.bench, estimator.request)
+      are_too_few(batches.request.bench, batches.request)
     }
   }
 
-  request = estimator.request
+  request = batches.request
   bench = request.bench
   var too_few = 0, trays = 1
-  while not may_suffice(edit estimator, trays) {
-    invariant estimator.request == request and trays <= bench and are_too_few(too_few, request)
+  while not may_suffice(edit batches, trays) {
+    invariant batches.request == request and trays <= bench and are_too_few(too_few, request)
 
     if trays == bench { return none }
     (too_few, trays) = (trays, min(2 * trays, bench))
   }
 
-  last_where(too_few, trays - 1, fewer => not may_suffice(edit estimator, fewer)) + 1
+  last_where(too_few, trays - 1, fewer => not may_suffice(edit batches, fewer)) + 1
 }
 
 // Every qualifying plan takes more trays than this, with both batches together.
@@ -73,21 +74,21 @@ spec fn are_too_few(trays: Int, request: Request) -> Bool {
   }
 }
 
-fn may_suffice(edit estimator: Estimator, trays: Size) -> Bool {
-  claim estimator.request == old estimator.request
-  claim if succeeds { result or are_too_few(trays, estimator.request) }
+fn may_suffice(edit batches: BatchCache, trays: Size) -> Bool {
+  claim batches.request == old batches.request
+  claim if succeeds { result or are_too_few(trays, batches.request) }
 
-  seeds = trays * estimator.request.tray
-  estimator.sowing(seeds, 0).first_batch_may_suffice()
+  seeds = trays * batches.request.tray
+  Sowing.new(edit batches, seeds, 0).first_batch_may_suffice()
 }
 
 // Returns the best plan of one stage or two, given the best of one.
-pub fn best_plan(edit estimator: Estimator, single_stage: Plan?) -> Plan? {
-  proved require is_smallest_single_stage(single_stage, estimator.request)
-  claim estimator.request == old estimator.request
-  claim if succeeds { is_cheapest(result, old estimator.request) }
+pub fn best_plan(edit batches: BatchCache, single_stage: Plan?) -> Plan? {
+  proved require is_smallest_single_stage(single_stage, batches.request)
+  claim batches.request == old batches.request
+  claim if succeeds { is_cheapest(result, old batches.request) }
 
-  request = estimator.request
+  request = batches.request
 
   // A perfect lot always takes the same path through a plan, so one batch of that many seeds does
   // as well. Searching would only turn up a tie for each way to divide that batch. But a bench
@@ -104,9 +105,9 @@ pub fn best_plan(edit estimator: Estimator, single_stage: Plan?) -> Plan? {
     return single_stage
   }
 
-  var search = Search { request, is_cramped: is_cramped(edit estimator, single_stage) }
-  if single_stage is some(plan) { search.offer(edit estimator, plan) }
-  if single_stage is none and not may_suffice(edit estimator, request.most_trays()) { return none }
+  var search = Search { request, is_cramped: is_cramped(edit batches, single_stage) }
+  if single_stage is some(plan) { search.offer(edit batches, plan) }
+  if single_stage is none and not may_suffice(edit batches, request.most_trays()) { return none }
 
   // A first batch that's as large as the single-stage test can't save anything. Otherwise it only
   // has to leave room for a second.
@@ -123,13 +124,13 @@ pub fn best_plan(edit estimator: Estimator, single_stage: Plan?) -> Plan? {
   // A cheap plan rules out most others at a glance, so a sample of sizes goes ahead to find one.
   stride = too_many_trays.isqrt()
   for sample in reverse 1..too_many_trays / stride {
-    search.try_first_batch(edit estimator, sample * stride)
+    search.try_first_batch(edit batches, sample * stride)
   }
 
   for trays in 1..too_many_trays {
     invariant search.has_matched_all_but(trays, too_many_trays)
 
-    search.try_first_batch(edit estimator, trays)
+    search.try_first_batch(edit batches, trays)
   }
 
   search.best
@@ -139,31 +140,31 @@ pub fn best_plan(edit estimator: Estimator, single_stage: Plan?) -> Plan? {
 const cramped_seeds = 64
 
 // Whether no plan could qualify on a slightly smaller bench. It only affects the search's speed.
-fn is_cramped(edit estimator: Estimator, single_stage: Plan?) -> Bool {
-  claim estimator.request == old estimator.request
+fn is_cramped(edit batches: BatchCache, single_stage: Plan?) -> Bool {
+  claim batches.request == old batches.request
 
-  request = estimator.request
+  request = batches.request
   fewer = request.most_trays() - cramped_seeds.ceil_div(request.tray)
   if single_stage is some(plan) and plan.first <= fewer * request.tray { return false }
-  fewer < 1 or not may_suffice(edit estimator, fewer)
+  fewer < 1 or not may_suffice(edit batches, fewer)
 }
 
 // Returns all the two-stage plans worth trying with this first batch, which mustn't be a test by
 // itself.
-fn starting_with(edit estimator: Estimator, trays: Size) -> Family {
-  spec request = old estimator.request
-  claim estimator.request == request
+fn starting_with(edit batches: BatchCache, trays: Size) -> Family {
+  spec request = old batches.request
+  claim batches.request == request
   claim if succeeds {
     every other: Plan {
       if qualifies_after(trays, other, request) { result.has_plan(other, request.tray) }
     }
   }
 
-  first = trays * estimator.request.tray
-  boldest = estimator.sowing(first, 0).boldest_cuts_with_room()
+  first = trays * batches.request.tray
+  boldest = Sowing.new(edit batches, first, 0).boldest_cuts_with_room()
   Family {
     first,
-    second_trays: Span { low: 1, high: estimator.request.room_after(trays) },
+    second_trays: Span { low: 1, high: batches.request.room_after(trays) },
     fail_below: Span { low: 0, high: boldest.fail_below },
     pass_from: Span { low: boldest.pass_from, high: first + 1 },
   }
@@ -220,10 +221,10 @@ spec fn Search.is_due(self, other: Plan, trays: Int) -> Bool {
 }
 
 // Searches all the two-stage plans whose first batch has this many trays.
-fn Search.try_first_batch(edit self, edit estimator: Estimator, trays: Size) {
-  proved require estimator.request == @request
+fn Search.try_first_batch(edit self, edit batches: BatchCache, trays: Size) {
+  proved require batches.request == @request
   spec before = old self
-  claim estimator.request == old estimator.request
+  claim batches.request == old batches.request
   claim if succeeds { @request == before.request }
   claim if succeeds {
     every other: Plan {
@@ -231,33 +232,33 @@ fn Search.try_first_batch(edit self, edit estimator: Estimator, trays: Size) {
     }
   }
 
-  @add(edit estimator, starting_with(edit estimator, trays))
+  @add(edit batches, starting_with(edit batches, trays))
   while not @waiting.is_empty() {
     invariant every other: Plan {
       if before.is_due(other, trays) { @accounts_for(other) }
     }
 
     family = @take_cheapest()
-    @examine(edit estimator, family)
+    @examine(edit batches, family)
   }
 }
 
-fn Search.add(edit self, edit estimator: Estimator, family: Family) {
-  proved require estimator.request == @request
-  claim estimator.request == old estimator.request
+fn Search.add(edit self, edit batches: BatchCache, family: Family) {
+  proved require batches.request == @request
+  claim batches.request == old batches.request
   claim if succeeds { @has_taken_in(old self, family) }
 
-  if @is_too_dear(edit estimator, family) { return }
-  if sows_again_too_often(edit estimator, family) { return }
-  least_average = estimator.least_average(family.cheapest_plan(@request.tray))
-  @waiting.push(Waiting { family: @trim(edit estimator, family), least_average }, is_cheaper)
+  if @is_too_dear(edit batches, family) { return }
+  if sows_again_too_often(edit batches, family) { return }
+  least_average = batches.least_average(family.cheapest_plan(@request.tray))
+  @waiting.push(Waiting { family: @trim(edit batches, family), least_average }, is_cheaper)
 }
 
 // Drops the widest cuts, where they're too dear whatever else is chosen. What's left has less room
 // to meet the limits in, and so is ruled out sooner.
-fn Search.trim(self, edit estimator: Estimator, family: Family) -> Family {
-  proved require estimator.request == @request
-  claim estimator.request == old estimator.request
+fn Search.trim(self, edit batches: BatchCache, family: Family) -> Family {
+  proved require batches.request == @request
+  claim batches.request == old batches.request
   claim if succeeds {
     every other: Plan {
       if family.has_plan(other, @request.tray) {
@@ -268,11 +269,11 @@ fn Search.trim(self, edit estimator: Estimator, family: Family) -> Family {
 
   (failing, passing) = (family.fail_below, family.pass_from)
   low = last_where(failing.low, failing.high, cut => {
-    @is_too_dear(edit estimator, Family { ..family, fail_below: Span { ..failing, high: cut - 1 } })
+    @is_too_dear(edit batches, Family { ..family, fail_below: Span { ..failing, high: cut - 1 } })
   })
 
   high = last_where(passing.low, passing.high, cut => {
-    not @is_too_dear(edit estimator, Family { ..family, pass_from: Span { ..passing, low: cut } })
+    not @is_too_dear(edit batches, Family { ..family, pass_from: Span { ..passing, low: cut } })
   })
 
   Family { ..family, fail_below: Span { ..failing, low }, pass_from: Span { ..passing, high } }
@@ -290,9 +291,9 @@ fn Search.take_cheapest(edit self) -> Family {
   next.family
 }
 
-fn Search.is_too_dear(self, edit estimator: Estimator, family: Family) -> Bool {
-  proved require estimator.request == @request
-  claim estimator.request == old estimator.request
+fn Search.is_too_dear(self, edit batches: BatchCache, family: Family) -> Bool {
+  proved require batches.request == @request
+  claim batches.request == old batches.request
   claim if succeeds and result {
     every other: Plan {
       if family.has_plan(other, @request.tray) { @has_matched(other) }
@@ -301,7 +302,7 @@ fn Search.is_too_dear(self, edit estimator: Estimator, family: Family) -> Bool {
 
   best = @best else return false
   cheapest = family.cheapest_plan(@request.tray)
-  least_average = estimator.least_average(cheapest)
+  least_average = batches.least_average(cheapest)
   if least_average <= @to_beat { return false }
 
   proof bounds_put_in_order(best, cheapest, @request, @to_beat, least_average)
@@ -309,47 +310,47 @@ fn Search.is_too_dear(self, edit estimator: Estimator, family: Family) -> Bool {
   true
 }
 
-fn Search.examine(edit self, edit estimator: Estimator, family: Family) {
-  proved require estimator.request == @request
-  claim estimator.request == old estimator.request
+fn Search.examine(edit self, edit batches: BatchCache, family: Family) {
+  proved require batches.request == @request
+  claim batches.request == old batches.request
   claim if succeeds { @has_taken_in(old self, family) }
 
-  if @is_too_dear(edit estimator, family) { return }
+  if @is_too_dear(edit batches, family) { return }
   if not family.is_sprawling() {
-    if is_hopeless(edit estimator, family) { return }
-    if cheapest_member(edit estimator, family) is some(plan) {
-      @offer(edit estimator, plan)
+    if is_hopeless(edit batches, family) { return }
+    if cheapest_member(edit batches, family) is some(plan) {
+      @offer(edit batches, plan)
       proof if @best is some(best) { matching_cheapest_matches_all(best, plan, family, @request) }
       return
     }
   }
 
-  if @split(edit estimator, family) is some((one, other)) {
-    @add(edit estimator, one)
-    @add(edit estimator, other)
+  if @split(edit batches, family) is some((one, other)) {
+    @add(edit batches, one)
+    @add(edit batches, other)
   }
 }
 
-fn Search.split(self, edit estimator: Estimator, family: Family) -> (Family, Family)? {
-  claim estimator.request == old estimator.request
+fn Search.split(self, edit batches: BatchCache, family: Family) -> (Family, Family)? {
+  claim batches.request == old batches.request
   claim if succeeds { family.is_split_into(result) }
 
-  good = estimator.good_counts(family.first)
-  if not @is_cramped or @may_drop_some_of(edit estimator, family) {
+  good = batches.get(family.first).good
+  if not @is_cramped or @may_drop_some_of(edit batches, family) {
     return family.split_by_cost(good)
   }
 
-  family.split_by_risk(good, estimator.poor_counts(family.first), @request)
+  family.split_by_risk(good, batches.get(family.first).poor, @request)
 }
 
 // Whether any of the family's plans costs more than the best so far.
-fn Search.may_drop_some_of(self, edit estimator: Estimator, family: Family) -> Bool {
-  @best is not none and estimator.least_average(family.dearest_plan(@request.tray)) > @to_beat
+fn Search.may_drop_some_of(self, edit batches: BatchCache, family: Family) -> Bool {
+  @best is not none and batches.least_average(family.dearest_plan(@request.tray)) > @to_beat
 }
 
-fn Search.offer(edit self, edit estimator: Estimator, plan: Plan) {
-  proved require estimator.request == @request
-  claim estimator.request == old estimator.request and @request == old @request
+fn Search.offer(edit self, edit batches: BatchCache, plan: Plan) {
+  proved require batches.request == @request
+  claim batches.request == old batches.request and @request == old @request
   claim identical(@waiting, old @waiting)
   claim if succeeds { @has_matched(plan) }
   claim if succeeds {
@@ -360,9 +361,9 @@ fn Search.offer(edit self, edit estimator: Estimator, plan: Plan) {
     }
   }
 
-  if @best is some(best) and not is_better(edit estimator, plan, best) { return }
+  if @best is some(best) and not is_better(edit batches, plan, best) { return }
 
-  @to_beat = estimator.most_average(plan)
+  @to_beat = batches.most_average(plan)
   @best = plan
 }
 
@@ -401,17 +402,17 @@ spec fn is_cheapest_in(plan: Plan, family: Family, tray: Int) -> Bool {
 
 // A family's cheapest plan also needs a second batch least often. So if that plan breaks the
 // second-batch limit, they all do.
-fn sows_again_too_often(edit estimator: Estimator, family: Family) -> Bool {
-  spec request = old estimator.request
-  claim estimator.request == request
+fn sows_again_too_often(edit batches: BatchCache, family: Family) -> Bool {
+  spec request = old batches.request
+  claim batches.request == request
   claim if succeeds and result {
     every other: Plan {
       if family.has_plan(other, request.tray) { not keeps_promise(other, request) }
     }
   }
 
-  cheapest = family.cheapest_plan(estimator.request.tray)
-  if estimator.meets_second_batch_limit(cheapest) { return false }
+  cheapest = family.cheapest_plan(batches.request.tray)
+  if batches.meets_second_batch_limit(cheapest) { return false }
 
   prove every other: Plan {
     if family.has_plan(other, request.tray) { not keeps_promise(other, request) }
@@ -423,9 +424,9 @@ fn sows_again_too_often(edit estimator: Estimator, family: Family) -> Bool {
 }
 
 // Returns true only if none of the family's plans meets both limits.
-fn is_hopeless(edit estimator: Estimator, family: Family) -> Bool {
-  spec request = old estimator.request
-  claim estimator.request == request
+fn is_hopeless(edit batches: BatchCache, family: Family) -> Bool {
+  spec request = old batches.request
+  claim batches.request == request
   claim if succeeds and result {
     every other: Plan {
       if family.has_plan(other, request.tray) { not keeps_promise(other, request) }
@@ -434,15 +435,15 @@ fn is_hopeless(edit estimator: Estimator, family: Family) -> Bool {
 
   // The room that's left differs for each first batch, but a round size is likely to be known.
   most_trays = family.second_trays.round_ceiling()
-  largest = estimator.sowing(family.first, most_trays * estimator.request.tray)
+  largest = Sowing.new(edit batches, family.first, most_trays * batches.request.tray)
   if not largest.may_suffice(family.widest_cuts()) { return true }
 
   // That bound allows a coin, so it's loose at rates near 0% or 100%, where one count is very
   // likely. But near 100% a larger second batch seldom has more dormant seeds, and near 0% it
   // seldom has more that germinate, so one mark on those can speak for the whole span.
-  smallest = estimator.sowing(family.first, family.second_trays.low * estimator.request.tray)
+  smallest = Sowing.new(edit batches, family.first, family.second_trays.low * batches.request.tray)
   (lenient, strict) = (family.most_lenient_cuts(), family.strictest_cuts())
-  if estimator.request.good > 50 {
+  if batches.request.good > 50 {
     not smallest.may_have_plan(largest, lenient, strict)
   } else {
     not largest.may_have_plan(smallest, lenient, strict)
@@ -450,9 +451,9 @@ fn is_hopeless(edit estimator: Estimator, family: Family) -> Bool {
 }
 
 // Returns the family's cheapest plan, if that meets both limits.
-fn cheapest_member(edit estimator: Estimator, family: Family) -> Plan? {
-  spec request = old estimator.request
-  claim estimator.request == request
+fn cheapest_member(edit batches: BatchCache, family: Family) -> Plan? {
+  spec request = old batches.request
+  claim batches.request == request
   claim if succeeds and result is some(plan) { is_cheapest_in(plan, family, request.tray) }
   claim if succeeds and result is none {
     every other: Plan {
@@ -460,19 +461,19 @@ fn cheapest_member(edit estimator: Estimator, family: Family) -> Plan? {
     }
   }
 
-  smallest = estimator.sowing(family.first, family.second_trays.low * estimator.request.tray)
+  smallest = Sowing.new(edit batches, family.first, family.second_trays.low * batches.request.tray)
   smallest.qualifying_plan(family.narrowest_cuts())
 }
 
-fn is_better(edit estimator: Estimator, plan: Plan, other: Plan) -> Bool {
-  spec asked = old estimator.request
-  claim estimator.request == asked
+fn is_better(edit batches: BatchCache, plan: Plan, other: Plan) -> Bool {
+  spec asked = old batches.request
+  claim batches.request == asked
   claim if succeeds {
     if result { is_no_dearer(plan, other, asked) } else { is_no_dearer(other, plan, asked) }
   }
 
-  request = estimator.request
-  (most, others_least) = (estimator.most_average(plan), estimator.least_average(other))
+  request = batches.request
+  (most, others_least) = (batches.most_average(plan), batches.least_average(other))
   if most < others_least {
     proof bounds_put_in_order(plan, other, request, most, others_least)
     return true

@@ -1,17 +1,17 @@
-import ./estimates { Cuts }
 import ./helpers { usual_request }
 import ./model { SmallRequest }
+import ./plan { Cuts }
 import ./request { Request }
 
 fn single_stage_for(request: Request) -> Plan? {
-  var estimator = Estimator.new(request)
-  best_single_stage(edit estimator)
+  var batches = BatchCache.new(request)
+  best_single_stage(edit batches)
 }
 
 fn best_for(request: Request) -> Plan? {
-  var estimator = Estimator.new(request)
-  single_stage = best_single_stage(edit estimator)
-  best_plan(edit estimator, single_stage)
+  var batches = BatchCache.new(request)
+  single_stage = best_single_stage(edit batches)
+  best_plan(edit batches, single_stage)
 }
 
 // Limits of 1%, 10%, 19% and 50% are exactly the risks of some small plans.
@@ -99,7 +99,7 @@ test "a published plan is matched or beaten" {
 }
 
 test "a family is trimmed to the cuts that could still match the best plan" {
-  var estimator = Estimator.new(usual_request)
+  var batches = BatchCache.new(usual_request)
   var search = Search { request: usual_request, is_cramped: false }
   family = Family {
     first: 50,
@@ -108,13 +108,13 @@ test "a family is trimmed to the cuts that could still match the best plan" {
     pass_from: Span { low: 45, high: 51 },
   }
 
-  expect search.trim(edit estimator, family) == family
+  expect search.trim(edit batches, family) == family
 
   // A good lot needs a second batch 37.5% of the time with these cuts, and 35.9% with the
   // narrowest. Failing below 39 makes it 38.1%, and passing from 46 makes it 54.4% or more.
   best = Plan { first: 50, second: 75, fail_below: 40, pass_from: 45, total_to_pass: 107 }
-  search.offer(edit estimator, best)
-  trimmed = search.trim(edit estimator, family)
+  search.offer(edit batches, best)
+  trimmed = search.trim(edit batches, family)
   expect trimmed.widest_cuts() == Cuts.of(best)
   expect trimmed.narrowest_cuts() == family.narrowest_cuts()
 }

@@ -1,118 +1,16 @@
-// Quick answers about risks. Floating point finds the cuts and pass marks that matter, but rules
-// nothing out: each "no" comes from a proved lower bound, or else from exact arithmetic.
-import ./average_bounds { averages_at_least, averages_at_most }
-import ./binomial { Distribution, rounding }
+// Judges the plans that sow a first and a second batch of given sizes, and rules them out.
+//
+// Floating point finds the cuts and pass marks that matter, but rules nothing out: each "no" comes
+// from a proved lower bound, or else from exact arithmetic.
+import ./batch_cache { Batch, BatchCache }
+import ./binomial { rounding }
 import ./bisect { last_where }
 import ./exact
-import ./odds { Odds }
-import ./plan { Plan }
+import ./plan { Cuts, Plan, cuts_between }
 import ./promise { is_at_limit, protects, protects_both, protects_buyer, protects_grower }
-import ./promise { keeps_second_batch_limit }
 import ./request { Party, Request }
-import ./risk_bounds { BatchBounds, RiskBounds }
-import ./second_batch
+import ./risk_bounds { RiskBounds }
 import ./stricter { spent_limit_ends_the_test, stricter_shifts_the_risk }
-
-// What a batch of some size gives, from each kind of lot.
-type Batch {
-  seeds: Size,
-  good: Frozen<Distribution>,
-  poor: Frozen<Distribution>,
-  bounds: Frozen<BatchBounds>,
-}
-
-fn Batch.new(request: Request, seeds: Size) -> Batch {
-  claim if succeeds { result.is_of(request, seeds) }
-
-  good = Frozen.of(Distribution.new(seeds, request.good))
-  poor = Frozen.of(Distribution.new(seeds, request.poor))
-  Batch { seeds, good, poor, bounds: Frozen.of(BatchBounds.new(request, seeds)) }
-}
-
-spec fn Batch.is_of(self, request: Request, seeds: Int) -> Bool {
-  @seeds == seeds and @bounds.are_for(request, seeds)
-}
-
-// A search may come to any number of batch sizes, and at ten thousand seeds each takes 80 KB.
-const most_kept_batches = 2_048
-
-// Keeps the distributions of the latest batch sizes, since a search asks for the same ones many
-// times. Once `recent` is full it becomes `older`, and what isn't asked for again is then dropped.
-pub type Estimator {
-  pub readonly request: Request,
-  recent: Map<Size, Batch>,
-  older: Map<Size, Batch>,
-}
-  claim @recent.size <= most_kept_batches / 2 and @older.size <= most_kept_batches / 2
-  claim every seeds, batch in @recent { batch.is_of(@request, seeds) }
-  claim every seeds, batch in @older { batch.is_of(@request, seeds) }
-
-pub fn Estimator.new(request: Request) -> Estimator {
-  Estimator { request, recent: Map(), older: Map() }
-}
-
-pub fn Estimator.sowing(edit self, first: Size, second: Size) -> Sowing {
-  claim @request == old @request
-  claim if succeeds { result.is_of(@request, first, second) }
-
-  (one, other) = (@batch(first), @batch(second))
-  bounds = RiskBounds.new(@request, one.bounds, other.bounds)
-  margin = 4.0 * (rounding(first) + rounding(second))
-  Sowing { first: one, second: other, bounds, margin }
-}
-
-// Returns what a batch of this many seeds from a good lot gives.
-pub fn Estimator.good_counts(edit self, seeds: Size) -> Frozen<Distribution> { @batch(seeds).good }
-
-pub fn Estimator.poor_counts(edit self, seeds: Size) -> Frozen<Distribution> { @batch(seeds).poor }
-
-// These two bound the seeds that a good lot takes on average, in fixed point.
-pub fn Estimator.least_average(edit self, plan: Plan) -> i128 {
-  claim @request == old @request
-  claim if succeeds { averages_at_least(plan, Odds.of(@request.good), result) }
-
-  average_bounds.least_average(plan, @batch(plan.first).bounds.good)
-}
-
-pub fn Estimator.most_average(edit self, plan: Plan) -> i128 {
-  claim @request == old @request
-  claim if succeeds { averages_at_most(plan, Odds.of(@request.good), result) }
-
-  average_bounds.most_average(plan, @batch(plan.first).bounds.good)
-}
-
-pub fn Estimator.meets_second_batch_limit(edit self, plan: Plan) -> Bool {
-  claim @request == old @request
-  claim if succeeds { result == keeps_second_batch_limit(plan, @request) }
-
-  bounds = @batch(plan.first).bounds
-  second_batch.meets_limit(plan, @request, bounds)
-}
-
-fn Estimator.batch(edit self, seeds: Size) -> Batch {
-  claim @request == old @request
-  claim if succeeds { result.is_of(@request, seeds) }
-
-  if @recent.get(seeds) is some(known) { return known }
-
-  batch = @older.get(seeds) else Batch.new(@request, seeds)
-  if @recent.size == most_kept_batches / 2 { @older = replace(edit @recent, Map()) }
-  @recent[seeds] = batch
-  batch
-}
-
-// The first batch's counts that decide a lot, as in a Plan.
-pub data Cuts { fail_below: Size, pass_from: Size }
-
-pub fn Cuts.of(plan: Plan) -> Cuts {
-  Cuts { fail_below: plan.fail_below, pass_from: plan.pass_from }
-}
-
-// Whether the plan's cuts are no lower than the lenient ones, and no higher than the strict ones.
-pub spec fn cuts_between(plan: Plan, lenient: Cuts, strict: Cuts) -> Bool {
-  lenient.fail_below <= plan.fail_below <= strict.fail_below
-    and lenient.pass_from <= plan.pass_from <= strict.pass_from
-}
 
 // A first and a second batch, whose sizes are fixed but whose counts are still to be chosen.
 pub type Sowing {
@@ -122,6 +20,16 @@ pub type Sowing {
   margin: F64,  // how far an estimate has to be from a limit, relative to it, to be trusted
 }
   claim @first.seeds == @bounds.first.good.seeds and @second.seeds == @bounds.second.good.seeds
+
+pub fn Sowing.new(edit batches: BatchCache, first: Size, second: Size) -> Sowing {
+  claim batches.request == old batches.request
+  claim if succeeds { result.is_of(batches.request, first, second) }
+
+  (one, other) = (batches.get(first), batches.get(second))
+  bounds = RiskBounds.new(batches.request, one.bounds, other.bounds)
+  margin = 4.0 * (rounding(first) + rounding(second))
+  Sowing { first: one, second: other, bounds, margin }
+}
 
 pub spec fn Sowing.is_of(self, request: Request, first: Int, second: Int) -> Bool {
   @bounds.request == request and @first.seeds == first and @second.seeds == second

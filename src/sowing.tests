@@ -1,7 +1,6 @@
 import big { Integer }
 import ./fraction { Fraction }
 import ./helpers { Draw, usual_request }
-import ./log_factorials { LogFactorials }
 import ./lower_bounds
 import ./request { Rate }
 
@@ -11,8 +10,8 @@ fn fixed_point(bound: i128) -> Fraction {
 
 // The margin is four times the rounding that's expected here.
 fn expect_close_to_exact(plan: Plan, request: Request) {
-  var estimator = Estimator.new(request)
-  sowing = estimator.sowing(plan.first, plan.second)
+  var batches = BatchCache.new(request)
+  sowing = Sowing.new(edit batches, plan.first, plan.second)
   cuts = Cuts.of(plan)
   for party in Party.all {
     truth = exact.risk(plan, request, party).to_float()
@@ -21,8 +20,8 @@ fn expect_close_to_exact(plan: Plan, request: Request) {
   }
 
   average = exact.average_seeds(plan, request.good)
-  expect fixed_point(estimator.least_average(plan)).compare(average) <= 0
-  expect fixed_point(estimator.most_average(plan)).compare(average) >= 0
+  expect fixed_point(batches.least_average(plan)).compare(average) <= 0
+  expect fixed_point(batches.most_average(plan)).compare(average) >= 0
 }
 
 test "an estimate is within its rounding of the exact risk" (draw: Draw, one: Rate, other: Rate) {
@@ -38,8 +37,8 @@ test "so it is with thousands of seeds" {
 
 test "so it is at a lab's sizes, for cuts on each side of the counts that are left out" {
   request = Request { ..usual_request, good: 70, poor: 65 }
-  var estimator = Estimator.new(request)
-  kept = estimator.good_counts(500)
+  var batches = BatchCache.new(request)
+  kept = batches.get(500).good
   (lowest, end) = (kept.lowest, kept.lowest + kept.chances.size)
   expect lowest > 100 and end < 490
 
@@ -52,57 +51,51 @@ test "so it is at a lab's sizes, for cuts on each side of the counts that are le
 
 test "a cut that's exactly at a limit is allowed" {
   // Of two seeds, a good lot loses at least one 19% of the time, and a poor lot none 64%.
-  var at_limits = Estimator.new(Request { ..usual_request, grower_risk: 19, buyer_risk: 64 })
-  expect at_limits.sowing(2, 0).boldest_cuts() == Cuts { fail_below: 2, pass_from: 2 }
+  var at_limits = BatchCache.new(Request { ..usual_request, grower_risk: 19, buyer_risk: 64 })
+  expect Sowing.new(edit at_limits, 2, 0).boldest_cuts() == Cuts { fail_below: 2, pass_from: 2 }
 
-  var under = Estimator.new(Request { ..usual_request, grower_risk: 18.9999, buyer_risk: 63.9999 })
-  expect under.sowing(2, 0).boldest_cuts() == Cuts { fail_below: 1, pass_from: 3 }
+  var under = BatchCache.new(Request { ..usual_request, grower_risk: 18.9999, buyer_risk: 63.9999 })
+  expect Sowing.new(edit under, 2, 0).boldest_cuts() == Cuts { fail_below: 1, pass_from: 3 }
 }
 
 test "but it leaves no room for a second batch" {
   // Of three seeds, a good lot loses at least two 2.8% of the time, and a poor lot none 51.2%.
-  var at_limits = Estimator.new(Request { ..usual_request, grower_risk: 2.8, buyer_risk: 51.2 })
-  expect at_limits.sowing(3, 0).boldest_cuts() == Cuts { fail_below: 2, pass_from: 3 }
-  expect at_limits.sowing(3, 0).boldest_cuts_with_room() == Cuts { fail_below: 1, pass_from: 4 }
+  var at_limits = BatchCache.new(Request { ..usual_request, grower_risk: 2.8, buyer_risk: 51.2 })
+  expect Sowing.new(edit at_limits, 3, 0).boldest_cuts() == Cuts { fail_below: 2, pass_from: 3 }
+  expect Sowing.new(edit at_limits, 3, 0).boldest_cuts_with_room()
+    == Cuts { fail_below: 1, pass_from: 4 }
 
-  var over = Estimator.new(Request { ..usual_request, grower_risk: 2.8001, buyer_risk: 51.2001 })
-  expect over.sowing(3, 0).boldest_cuts_with_room() == Cuts { fail_below: 2, pass_from: 3 }
+  var over = BatchCache.new(Request { ..usual_request, grower_risk: 2.8001, buyer_risk: 51.2001 })
+  expect Sowing.new(edit over, 3, 0).boldest_cuts_with_room()
+    == Cuts { fail_below: 2, pass_from: 3 }
 }
 
 test "a whole span of second batches is ruled out, if only a coin would save them" {
   // A poor lot is too often perfect until there are 2,302 seeds.
-  var high = Estimator.new(Request { ..usual_request, good: 99.99, poor: 99.9, grower_risk: 75 })
+  var high = BatchCache.new(Request { ..usual_request, good: 99.99, poor: 99.9, grower_risk: 75 })
   perfect = Cuts { fail_below: 1000, pass_from: 1001 }
-  expect high.sowing(1000, 1301).may_suffice(perfect)
-  expect not high.sowing(1000, 700).may_have_plan(high.sowing(1000, 1301), perfect, perfect)
-  expect high.sowing(1000, 700).may_have_plan(high.sowing(1000, 1302), perfect, perfect)
+  expect Sowing.new(edit high, 1000, 1301).may_suffice(perfect)
+  expect not Sowing.new(edit high, 1000, 700)
+    .may_have_plan(Sowing.new(edit high, 1000, 1301), perfect, perfect)
+  expect Sowing.new(edit high, 1000, 700)
+    .may_have_plan(Sowing.new(edit high, 1000, 1302), perfect, perfect)
 
   // A good lot too often has no seed come up until there are 2,995.
-  var low = Estimator.new(Request { ..usual_request, good: 0.1, poor: 0, buyer_risk: 75 })
+  var low = BatchCache.new(Request { ..usual_request, good: 0.1, poor: 0, buyer_risk: 75 })
   barren = Cuts { fail_below: 0, pass_from: 1 }
-  expect low.sowing(1000, 1994).may_suffice(barren)
-  expect not low.sowing(1000, 1994).may_have_plan(low.sowing(1000, 1000), barren, barren)
-  expect low.sowing(1000, 1995).may_have_plan(low.sowing(1000, 1000), barren, barren)
+  expect Sowing.new(edit low, 1000, 1994).may_suffice(barren)
+  expect not Sowing.new(edit low, 1000, 1994)
+    .may_have_plan(Sowing.new(edit low, 1000, 1000), barren, barren)
+  expect Sowing.new(edit low, 1000, 1995)
+    .may_have_plan(Sowing.new(edit low, 1000, 1000), barren, barren)
 }
 
 test "a risk that's over its limit by less than rounding can show is refused" {
   // Failing when the one first seed doesn't come up takes all of the grower's 10%. Failing when no
   // more come up adds 9e-31.
-  var estimator = Estimator.new(Request { ..usual_request, grower_risk: 10 })
-  sowing = estimator.sowing(1, 30)
+  var batches = BatchCache.new(Request { ..usual_request, grower_risk: 10 })
+  sowing = Sowing.new(edit batches, 1, 30)
   plan = Plan { first: 1, second: 30, fail_below: 1, pass_from: 2, total_to_pass: 1 }
   expect sowing.meets_limit(plan, :grower)
   expect not sowing.meets_limit(Plan { ..plan, total_to_pass: 2 }, :grower)
-}
-
-test "a batch that's asked for often is worked out once, however many others are dropped" {
-  var estimator = Estimator.new(usual_request)
-  _ = estimator.batch(1)
-  calls_for_each = LogFactorials.through.calls.size
-  for seeds in 2..=most_kept_batches + 2 {
-    expect estimator.batch(seeds).seeds == seeds and estimator.batch(1).seeds == 1
-  }
-
-  expect LogFactorials.through.calls.size == calls_for_each * (most_kept_batches + 2)
-  expect not estimator.recent.has(2) and not estimator.older.has(2)
 }
