@@ -13,6 +13,7 @@ import ./batch_cache { BatchCache }
 import ./bisect { last_where }
 import ./exact
 import ./family { Family, Span }
+import ./first_batch { FirstBatch }
 import ./odds { Odds }
 import ./perfect_lot { one_stage_is_enough }
 import ./plan { Plan }
@@ -35,7 +36,7 @@ pub fn best_single_stage(edit batches: BatchCache) -> Plan? {
     }
 
     seeds = trays * request.tray
-    cuts = Sowing.new(edit batches, seeds, 0).boldest_cuts()
+    cuts = FirstBatch.new(edit batches, seeds).boldest_cuts()
     if cuts.pass_from <= cuts.fail_below { return Plan.single_stage(seeds, cuts.fail_below) }
   }
 
@@ -79,7 +80,7 @@ fn may_suffice(edit batches: BatchCache, trays: Size) -> Bool {
   claim if succeeds { result or are_too_few(trays, batches.request) }
 
   seeds = trays * batches.request.tray
-  Sowing.new(edit batches, seeds, 0).first_batch_may_suffice()
+  FirstBatch.new(edit batches, seeds).may_suffice()
 }
 
 // Returns the best plan of one stage or two, given the best of one.
@@ -161,7 +162,7 @@ fn starting_with(edit batches: BatchCache, trays: Size) -> Family {
   }
 
   first = trays * batches.request.tray
-  boldest = Sowing.new(edit batches, first, 0).boldest_cuts_with_room()
+  boldest = FirstBatch.new(edit batches, first).boldest_cuts_with_room()
   Family {
     first,
     second_trays: Span { low: 1, high: batches.request.room_after(trays) },

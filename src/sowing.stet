@@ -7,16 +7,16 @@ import ./binomial { rounding }
 import ./bisect { last_where }
 import ./exact
 import ./plan { Cuts, Plan, cuts_between }
-import ./promise { is_at_limit, protects, protects_both, protects_buyer, protects_grower }
+import ./promise { protects, protects_both, protects_buyer, protects_grower }
 import ./request { Party, Request }
 import ./risk_bounds { RiskBounds }
-import ./stricter { spent_limit_ends_the_test, stricter_shifts_the_risk }
+import ./stricter { stricter_shifts_the_risk }
 
 // A first and a second batch, whose sizes are fixed but whose counts are still to be chosen.
 pub type Sowing {
   first: Batch,
   second: Batch,
-  bounds: RiskBounds,
+  pub readonly bounds: RiskBounds,
   margin: F64,  // how far an estimate has to be from a limit, relative to it, to be trusted
 }
   claim @first.seeds == @bounds.first.good.seeds and @second.seeds == @bounds.second.good.seeds
@@ -33,119 +33,6 @@ pub fn Sowing.new(edit batches: BatchCache, first: Size, second: Size) -> Sowing
 
 pub spec fn Sowing.is_of(self, request: Request, first: Int, second: Int) -> Bool {
   @bounds.request == request and @first.seeds == first and @second.seeds == second
-}
-
-// Returns the highest count below which the first batch may fail lots, and the lowest from which it
-// may pass them. Going past either breaks a limit, whatever else the plan does. If the two meet or
-// cross, the first batch is a test by itself.
-pub fn Sowing.boldest_cuts(self) -> Cuts {
-  proved require @second.seeds == 0
-  claim @has_no_bolder_plan(result)
-
-  seeds = @first.seeds
-  fail_below = @highest_failing_cut()
-  pass_from = @lowest_passing_cut()
-  prove every other: Plan {
-    if other.first == seeds and protects_both(other, @bounds.request) {
-      other.fail_below <= fail_below and other.pass_from >= pass_from
-    }
-  } by {
-    if other.fail_below > fail_below {
-      stricter_shifts_the_risk(other, Plan.single_stage(seeds, fail_below + 1), @bounds.request)
-    }
-
-    if other.pass_from < pass_from {
-      stricter_shifts_the_risk(Plan.single_stage(seeds, pass_from - 1), other, @bounds.request)
-    }
-  }
-
-  Cuts { fail_below, pass_from }
-}
-
-// Returns the boldest cuts for a first batch that isn't a test by itself. If a cut uses up a limit,
-// the next one is returned, since the second batch needs some risk to take. The bounds can't show
-// that, because a large second batch breaks the limit by less than they round off.
-pub fn Sowing.boldest_cuts_with_room(self) -> Cuts {
-  proved require @second.seeds == 0
-  claim @has_no_bolder_plan(result)
-
-  Cuts { fail_below, pass_from } = @boldest_cuts()
-  if pass_from <= fail_below { panic("this first batch needs a second") }
-  cuts = Cuts {
-    fail_below: if @uses_up_limit(fail_below, :grower) { fail_below - 1 } else { fail_below },
-    pass_from: if @uses_up_limit(pass_from, :buyer) { pass_from + 1 } else { pass_from },
-  }
-
-  prove every other: Plan {
-    if other.first == @first.seeds and protects_both(other, @bounds.request) {
-      other.fail_below <= cuts.fail_below and other.pass_from >= cuts.pass_from
-    }
-  } by {
-    if other.fail_below > cuts.fail_below {
-      spent_limit_ends_the_test(other, @bounds.request, :grower)
-    }
-
-    if other.pass_from < cuts.pass_from {
-      spent_limit_ends_the_test(other, @bounds.request, :buyer)
-    }
-  }
-
-  cuts
-}
-
-spec fn Sowing.has_no_bolder_plan(self, cuts: Cuts) -> Bool {
-  every other: Plan {
-    if other.first == @first.seeds and protects_both(other, @bounds.request) {
-      other.fail_below <= cuts.fail_below and other.pass_from >= cuts.pass_from
-    }
-  }
-}
-
-// Whether a cut on the first count, which meets the party's limit, leaves none of it.
-fn Sowing.uses_up_limit(self, cut: Size, party: Party) -> Bool {
-  proved require @second.seeds == 0
-  claim if result {
-    is_at_limit(Plan.single_stage(@first.seeds, cut), @bounds.request, party)
-  }
-
-  single = Plan.single_stage(@first.seeds, cut)
-  not @is_well_within_limit(single, party) and exact.is_at_limit(single, @bounds.request, party)
-}
-
-fn Sowing.highest_failing_cut(self) -> Size {
-  proved require @second.seeds == 0
-  claim result > @first.seeds
-    or not protects_grower(Plan.single_stage(@first.seeds, result + 1), @bounds.request)
-
-  seeds = @first.seeds
-  last_where(0, seeds + 1, cut => @meets_limit(Plan.single_stage(seeds, cut), :grower))
-}
-
-fn Sowing.lowest_passing_cut(self) -> Size {
-  proved require @second.seeds == 0
-  claim result <= @first.seeds + 1
-  claim result == 0
-    or not protects_buyer(Plan.single_stage(@first.seeds, result - 1), @bounds.request)
-
-  // The bisection never tries its low end, so there's always a cut below.
-  seeds = @first.seeds
-  last_where(0, seeds + 1, cut => not @meets_limit(Plan.single_stage(seeds, cut - 1), :buyer))
-}
-
-// Returns false only if no plan with as few seeds as the first batch meets both limits.
-pub fn Sowing.first_batch_may_suffice(self) -> Bool {
-  proved require @second.seeds == 0
-  claim result or every other: Plan {
-    if other.first + other.second <= @first.seeds { not protects_both(other, @bounds.request) }
-  }
-
-  seeds = @first.seeds
-  mark = @highest_possible_mark(Cuts { fail_below: 0, pass_from: seeds + 1 })
-  mark == @unreachable_mark()
-    or not @bounds.mix_breaks_limits(
-      Plan.single_stage(seeds, mark),
-      Plan.single_stage(seeds, mark + 1),
-    )
 }
 
 // Returns false only if no way of judging the second batch meets both limits, given these cuts.
@@ -202,7 +89,7 @@ spec fn Sowing.differs_only_in_second(self, other: Sowing) -> Bool {
 }
 
 // Returns the plan with these cuts that meets both limits, if any pass mark gives one. It has the
-// highest such mark. The cuts can't be bolder than `boldest_cuts`.
+// highest such mark. The cuts can't be bolder than `FirstBatch.boldest_cuts`.
 pub fn Sowing.qualifying_plan(self, cuts: Cuts) -> Plan? {
   claim if result is none { @has_no_plan(self, cuts, cuts) }
   claim if result is some(plan) { @bounds.can_judge(plan) and Cuts.of(plan) == cuts }
@@ -269,7 +156,7 @@ fn Sowing.plan(self, cuts: Cuts, total_to_pass: Size) -> Plan {
 }
 
 // By the estimates, any higher pass mark on the total breaks the grower's limit.
-fn Sowing.highest_possible_mark(self, cuts: Cuts) -> Size {
+pub fn Sowing.highest_possible_mark(self, cuts: Cuts) -> Size {
   // The estimates only tell apart the marks among a good lot's likely totals.
   lowest = @first.good.lowest + @second.good.lowest
   end = @first.good.end() + @second.good.end() - 1
@@ -309,10 +196,10 @@ fn Sowing.share_of_limit(self, plan: Plan, party: Party) -> F64 {
   @risk(party, Cuts.of(plan), plan.total_to_pass) / @limit(party)
 }
 
-fn Sowing.unreachable_mark(self) -> Size { @first.seeds + @second.seeds + 1 }
+pub fn Sowing.unreachable_mark(self) -> Size { @first.seeds + @second.seeds + 1 }
 
 // A "yes" may rest on an estimate, since the plan that's recommended is checked again.
-fn Sowing.meets_limit(self, plan: Plan, party: Party) -> Bool {
+pub fn Sowing.meets_limit(self, plan: Plan, party: Party) -> Bool {
   require @bounds.can_judge(plan)
   claim result or not protects(plan, @bounds.request, party)
 
@@ -320,7 +207,7 @@ fn Sowing.meets_limit(self, plan: Plan, party: Party) -> Bool {
   not @bounds.breaks_limit(plan, party) and exact.meets_limit(plan, @bounds.request, party)
 }
 
-fn Sowing.is_well_within_limit(self, plan: Plan, party: Party) -> Bool {
+pub fn Sowing.is_well_within_limit(self, plan: Plan, party: Party) -> Bool {
   @risk(party, Cuts.of(plan), plan.total_to_pass) < @limit(party) * (1.0 - @margin)
 }
 

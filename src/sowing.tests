@@ -49,27 +49,6 @@ test "so it is at a lab's sizes, for cuts on each side of the counts that are le
   expect_close_to_exact(plan, request)
 }
 
-test "a cut that's exactly at a limit is allowed" {
-  // Of two seeds, a good lot loses at least one 19% of the time, and a poor lot none 64%.
-  var at_limits = BatchCache.new(Request { ..usual_request, grower_risk: 19, buyer_risk: 64 })
-  expect Sowing.new(edit at_limits, 2, 0).boldest_cuts() == Cuts { fail_below: 2, pass_from: 2 }
-
-  var under = BatchCache.new(Request { ..usual_request, grower_risk: 18.9999, buyer_risk: 63.9999 })
-  expect Sowing.new(edit under, 2, 0).boldest_cuts() == Cuts { fail_below: 1, pass_from: 3 }
-}
-
-test "but it leaves no room for a second batch" {
-  // Of three seeds, a good lot loses at least two 2.8% of the time, and a poor lot none 51.2%.
-  var at_limits = BatchCache.new(Request { ..usual_request, grower_risk: 2.8, buyer_risk: 51.2 })
-  expect Sowing.new(edit at_limits, 3, 0).boldest_cuts() == Cuts { fail_below: 2, pass_from: 3 }
-  expect Sowing.new(edit at_limits, 3, 0).boldest_cuts_with_room()
-    == Cuts { fail_below: 1, pass_from: 4 }
-
-  var over = BatchCache.new(Request { ..usual_request, grower_risk: 2.8001, buyer_risk: 51.2001 })
-  expect Sowing.new(edit over, 3, 0).boldest_cuts_with_room()
-    == Cuts { fail_below: 2, pass_from: 3 }
-}
-
 test "a whole span of second batches is ruled out, if only a coin would save them" {
   // A poor lot is too often perfect until there are 2,302 seeds.
   var high = BatchCache.new(Request { ..usual_request, good: 99.99, poor: 99.9, grower_risk: 75 })
