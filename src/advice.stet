@@ -8,7 +8,6 @@ import ./promise { differs_only_in_mark }
 import ./promise { has_fairest_mark, is_cheapest, is_smallest_single_stage, keeps_promise }
 import ./request { Request }
 import ./search
-import ./sowing { Sowing }
 
 pub type Advice {
   pub readonly request: Request,
@@ -52,8 +51,7 @@ fn finish(edit batches: BatchCache, found: Plan) -> Plan {
     keeps_promise(result, request) and has_fairest_mark(result, request)
   }
 
-  guess = Sowing.new(edit batches, found.first, found.second).balancing_mark(found)
-  plan = with_fairest_mark(found, batches.request, guess)
+  plan = with_fairest_mark(edit batches, found)
   if not qualifies(plan, batches.request) { panic("the search's plan fails the exact check") }
   plan
 }

@@ -1,18 +1,66 @@
 // Chooses a plan's final pass mark, once its batches and its cuts on the first count are settled.
 //
 // Take each risk as a share of its limit. Raising the mark raises the grower's share and lowers the
-// buyer's, so the larger of the two is least where they cross.
+// buyer's, so the larger of the two is least where they cross. Floating point guesses where that
+// is, and exact arithmetic settles it.
 import big { Integer }
+import ./batch_cache { BatchCache }
+import ./bisect { last_where }
 import ./exact
 import ./odds { Odds }
 import ./plan { Plan }
 import ./promise { differs_only_in_mark, has_fairest_mark, is_no_less_fair, larger_share }
 import ./promise { share_of_limit }
 import ./request { Request }
+import ./sowing { Sowing }
 import ./stricter { stricter_passes_fewer }
 
+pub fn with_fairest_mark(edit batches: BatchCache, plan: Plan) -> Plan {
+  spec request = old batches.request
+  claim batches.request == request
+  claim if succeeds {
+    differs_only_in_mark(plan, result) and has_fairest_mark(result, request)
+  }
+
+  guess = guess_mark(edit batches, plan)
+  settle_mark(plan, batches.request, guess)
+}
+
+// Estimates the last final mark at which the grower's risk takes no more of its limit than the
+// buyer's does.
+fn guess_mark(edit batches: BatchCache, plan: Plan) -> Size {
+  claim batches.request == old batches.request
+
+  sowing = Sowing.new(edit batches, plan.first, plan.second)
+  mark = last_where(0, sowing.unreachable_mark(), tried => {
+    marked = plan.with_final_mark(tried)
+    sowing.share_of_limit(marked, :grower) <= sowing.share_of_limit(marked, :buyer)
+  })
+
+  if sowing.share_of_limit(plan.with_final_mark(mark), :buyer) >= least_telling_share {
+    return mark
+  }
+
+  balancing_count(plan.most_seeds(), batches.request)
+}
+
+// An estimate below this may be swamped by the unlikely counts that a Distribution leaves out.
+const least_telling_share = 1e-18
+
+// Returns the count whose chances from a good lot and a poor one are in the ratio of the limits.
+// Far out in a tail, that's about where the risks are too.
+fn balancing_count(seeds: Size, request: Request) -> Size {
+  if request.good == 100 { return seeds }
+  if request.poor == 0 { return 0 }
+
+  (good, poor) = (F64(request.good), F64(request.poor))
+  (per_germinated, per_dormant) = ((good / poor).ln(), ((100.0 - poor) / (100.0 - good)).ln())
+  limits = (F64(request.grower_risk) / F64(request.buyer_risk)).ln()
+  ((F64(seeds) * per_dormant + limits) / (per_germinated + per_dormant)).to_int_clamped(0, seeds)
+}
+
 // The answer is exact whatever the guess is, but each mark that lies between them takes time.
-pub fn with_fairest_mark(plan: Plan, request: Request, guess: Size) -> Plan {
+fn settle_mark(plan: Plan, request: Request, guess: Size) -> Plan {
   require guess <= plan.most_seeds() + 1
   claim differs_only_in_mark(plan, result) and has_fairest_mark(result, request)
 

@@ -1,8 +1,6 @@
-import ./batch_cache { BatchCache }
 import ./helpers { Draw, usual_request }
 import ./model { SmallRequest }
 import ./request { Rate, Risk }
-import ./sowing { Sowing }
 
 type Tenths = Int where 0 <= it <= 10
 type Hundredths = Int where 1 <= it <= 99
@@ -19,7 +17,7 @@ test "any plan gets the model's mark, from any guess" (
   plan = draw.plan(8)
   fairest = small.with_fairest_mark(plan)
   for guess in 0..=plan.most_seeds() + 1 {
-    expect with_fairest_mark(plan, small.request(), guess) == fairest
+    expect settle_mark(plan, small.request(), guess) == fairest
   }
 }
 
@@ -31,7 +29,7 @@ test "the estimate is a close guess, however small the risks are" {
   var batches = BatchCache.new(request)
   for seeds in [1_000, 3_000, 4_000, 6_000] {
     plan = Plan.single_stage(seeds, 0)
-    guess = Sowing.new(edit batches, seeds, 0).balancing_mark(plan)
-    expect (with_fairest_mark(plan, request, guess).final_mark() - guess).abs() <= 2
+    guess = guess_mark(edit batches, plan)
+    expect (settle_mark(plan, request, guess).final_mark() - guess).abs() <= 2
   }
 }

@@ -164,35 +164,8 @@ pub fn Sowing.highest_possible_mark(self, cuts: Cuts) -> Size {
   if mark == end { @unreachable_mark() } else { mark }
 }
 
-// Estimates the last final mark at which the grower's risk takes no more of its limit than the
-// buyer's does.
-pub fn Sowing.balancing_mark(self, plan: Plan) -> Size {
-  mark = last_where(0, @unreachable_mark(), tried => {
-    marked = plan.with_final_mark(tried)
-    @share_of_limit(marked, :grower) <= @share_of_limit(marked, :buyer)
-  })
-
-  if @share_of_limit(plan.with_final_mark(mark), :buyer) >= least_telling_share { return mark }
-
-  balancing_count(plan.most_seeds(), @bounds.request)
-}
-
-// An estimate below this may be swamped by the unlikely counts that a Distribution leaves out.
-const least_telling_share = 1e-18
-
-// Returns the count whose chances from a good lot and a poor one are in the ratio of the limits.
-// Far out in a tail, that's about where the risks are too.
-fn balancing_count(seeds: Size, request: Request) -> Size {
-  if request.good == 100 { return seeds }
-  if request.poor == 0 { return 0 }
-
-  (good, poor) = (F64(request.good), F64(request.poor))
-  (per_germinated, per_dormant) = ((good / poor).ln(), ((100.0 - poor) / (100.0 - good)).ln())
-  limits = (F64(request.grower_risk) / F64(request.buyer_risk)).ln()
-  ((F64(seeds) * per_dormant + limits) / (per_germinated + per_dormant)).to_int_clamped(0, seeds)
-}
-
-fn Sowing.share_of_limit(self, plan: Plan, party: Party) -> F64 {
+// Estimates the party's risk, divided by its limit.
+pub fn Sowing.share_of_limit(self, plan: Plan, party: Party) -> F64 {
   @risk(party, Cuts.of(plan), plan.total_to_pass) / @limit(party)
 }
 
