@@ -104,15 +104,17 @@ fn FirstBatch.meets_limit(self, cut: Size, party: Party) -> Bool {
   @sowing.meets_limit(Plan.single_stage(@seeds, cut), party)
 }
 
-// Returns false only if no plan with as few seeds as this meets both limits.
-pub fn FirstBatch.may_suffice(self) -> Bool {
-  claim result or every other: Plan {
-    if other.first + other.second <= @seeds { not protects_both(other, @request) }
+// Returns true only if no plan with as few seeds as this meets both limits, even with a coin.
+pub fn FirstBatch.is_too_small(self) -> Bool {
+  claim if result {
+    every other: Plan {
+      if other.first + other.second <= @seeds { not protects_both(other, @request) }
+    }
   }
 
   mark = @sowing.highest_possible_mark(Cuts { fail_below: 0, pass_from: @seeds + 1 })
-  mark == @sowing.unreachable_mark()
-    or not @sowing.bounds.mix_breaks_limits(
+  mark != @sowing.unreachable_mark()
+    and @sowing.bounds.mix_breaks_limits(
       Plan.single_stage(@seeds, mark),
       Plan.single_stage(@seeds, mark + 1),
     )

@@ -49,38 +49,39 @@ fn fewest_conceivable_trays(edit batches: BatchCache) -> Size? {
   claim batches.request == old batches.request
   claim if succeeds {
     if result is some(trays) {
-      trays <= batches.request.bench and are_too_few(trays - 1, batches.request)
+      trays <= batches.request.bench and needs_more_than(trays - 1, batches.request)
     } else {
-      are_too_few(batches.request.bench, batches.request)
+      needs_more_than(batches.request.bench, batches.request)
     }
   }
 
   request = batches.request
   bench = request.bench
   var too_few = 0, trays = 1
-  while not may_suffice(edit batches, trays) {
-    invariant batches.request == request and trays <= bench and are_too_few(too_few, request)
+  while are_too_few(edit batches, trays) {
+    invariant batches.request == request and trays <= bench and needs_more_than(too_few, request)
 
     if trays == bench { return none }
     (too_few, trays) = (trays, min(2 * trays, bench))
   }
 
-  last_where(too_few, trays - 1, fewer => not may_suffice(edit batches, fewer)) + 1
+  last_where(too_few, trays - 1, fewer => are_too_few(edit batches, fewer)) + 1
 }
 
 // Every qualifying plan takes more trays than this, with both batches together.
-spec fn are_too_few(trays: Int, request: Request) -> Bool {
+spec fn needs_more_than(trays: Int, request: Request) -> Bool {
   every other: Plan {
     if keeps_promise(other, request) { other.first + other.second > trays * request.tray }
   }
 }
 
-fn may_suffice(edit batches: BatchCache, trays: Size) -> Bool {
+// Returns true only if no plan qualifies with this many trays in all.
+fn are_too_few(edit batches: BatchCache, trays: Size) -> Bool {
   claim batches.request == old batches.request
-  claim if succeeds { result or are_too_few(trays, batches.request) }
+  claim if succeeds and result { needs_more_than(trays, batches.request) }
 
   seeds = trays * batches.request.tray
-  FirstBatch.new(edit batches, seeds).may_suffice()
+  FirstBatch.new(edit batches, seeds).is_too_small()
 }
 
 // Returns the best plan of one stage or two, given the best of one.
@@ -108,7 +109,7 @@ pub fn best_plan(edit batches: BatchCache, single_stage: Plan?) -> Plan? {
 
   var search = Search { request, is_cramped: is_cramped(edit batches, single_stage) }
   if single_stage is some(plan) { search.offer(edit batches, plan) }
-  if single_stage is none and not may_suffice(edit batches, request.most_trays()) { return none }
+  if single_stage is none and are_too_few(edit batches, request.most_trays()) { return none }
 
   // A first batch that's as large as the single-stage test can't save anything. Otherwise it only
   // has to leave room for a second.
@@ -147,7 +148,7 @@ fn is_cramped(edit batches: BatchCache, single_stage: Plan?) -> Bool {
   request = batches.request
   fewer = request.most_trays() - cramped_seeds.ceil_div(request.tray)
   if single_stage is some(plan) and plan.first <= fewer * request.tray { return false }
-  fewer < 1 or not may_suffice(edit batches, fewer)
+  fewer < 1 or are_too_few(edit batches, fewer)
 }
 
 // Returns all the two-stage plans worth trying with this first batch, which mustn't be a test by
@@ -437,7 +438,7 @@ fn is_hopeless(edit batches: BatchCache, family: Family) -> Bool {
   // The room that's left differs for each first batch, but a round size is likely to be known.
   most_trays = family.second_trays.round_ceiling()
   largest = Sowing.new(edit batches, family.first, most_trays * batches.request.tray)
-  if not largest.may_suffice(family.widest_cuts()) { return true }
+  if largest.is_hopeless_with_coin(family.widest_cuts()) { return true }
 
   // That bound allows a coin, so it's loose at rates near 0% or 100%, where one count is very
   // likely. But near 100% a larger second batch seldom has more dormant seeds, and near 0% it
@@ -445,9 +446,9 @@ fn is_hopeless(edit batches: BatchCache, family: Family) -> Bool {
   smallest = Sowing.new(edit batches, family.first, family.second_trays.low * batches.request.tray)
   (lenient, strict) = (family.most_lenient_cuts(), family.strictest_cuts())
   if batches.request.good > 50 {
-    not smallest.may_have_plan(largest, lenient, strict)
+    smallest.is_hopeless_without_coin(largest, lenient, strict)
   } else {
-    not largest.may_have_plan(smallest, lenient, strict)
+    largest.is_hopeless_without_coin(smallest, lenient, strict)
   }
 }
 

@@ -2,6 +2,11 @@
 //
 // Floating point finds the cuts and pass marks that matter, but rules nothing out: each "no" comes
 // from a proved lower bound, or else from exact arithmetic.
+//
+// Some of the bounds allow a *coin*. Counts are whole numbers, so one pass mark may be too low for
+// the buyer and the next too high for the grower, while tossing a weighted coin to choose between
+// them would suit both. No card does that. But no plan can beat the best test that does, so where
+// even that test breaks a limit, many plans are ruled out at once.
 import ./batch_cache { Batch, BatchCache }
 import ./binomial { rounding }
 import ./bisect { last_where }
@@ -35,50 +40,57 @@ pub spec fn Sowing.is_of(self, request: Request, first: Int, second: Int) -> Boo
   @bounds.request == request and @first.seeds == first and @second.seeds == second
 }
 
-// Returns false only if no way of judging the second batch meets both limits, given these cuts.
+// Returns true only if no way of judging the second batch meets both limits, given these cuts.
 //
 // By the Neyman-Pearson lemma, the best way is a pass mark on the total, with a weighted coin to
 // decide the count just under it. A smaller second batch or narrower cuts can't do better, because
 // this test could ignore the extra seeds, or decide from the first batch alone.
-pub fn Sowing.may_suffice(self, cuts: Cuts) -> Bool {
-  claim result or every other: Plan {
-    if other.first == @first.seeds
-        and other.second <= @second.seeds
-        and other.fail_below >= cuts.fail_below
-        and other.pass_from <= cuts.pass_from {
-      not protects_both(other, @bounds.request)
+pub fn Sowing.is_hopeless_with_coin(self, cuts: Cuts) -> Bool {
+  claim if result {
+    every other: Plan {
+      if other.first == @first.seeds
+          and other.second <= @second.seeds
+          and other.fail_below >= cuts.fail_below
+          and other.pass_from <= cuts.pass_from {
+        not protects_both(other, @bounds.request)
+      }
     }
   }
 
   mark = @highest_possible_mark(cuts)
-  mark == @unreachable_mark()
-    or @is_well_within_limit(@plan(cuts, mark), :buyer)
-    or not @bounds.mix_breaks_limits(@plan(cuts, mark), @plan(cuts, mark + 1))
+  mark != @unreachable_mark()
+    and not @is_well_within_limit(@plan(cuts, mark), :buyer)
+    and @bounds.mix_breaks_limits(@plan(cuts, mark), @plan(cuts, mark + 1))
 }
 
-// Returns false only if no plan meets both limits with a second batch from this one's size to the
-// other's, and cuts between the two. Unlike `may_suffice` it allows no coin, so it rules out the
-// plans that only a coin would save.
+// Returns true only if no plan meets both limits with a second batch from this one's size to the
+// other's, and cuts between the two. It allows no coin, so it also rules out the plans that only a
+// coin would save.
 //
 // The grower's risk is judged at this end, and the buyer's at the other. So if this end is the
 // smaller, every size is allowed as many dormant seeds, and otherwise it has the same pass mark.
-pub fn Sowing.may_have_plan(self, other_end: Sowing, lenient: Cuts, strict: Cuts) -> Bool {
+pub fn Sowing.is_hopeless_without_coin(
+  self,
+  other_end: Sowing,
+  lenient: Cuts,
+  strict: Cuts,
+) -> Bool {
   proved require @differs_only_in_second(other_end)
-  claim result or @has_no_plan(other_end, lenient, strict)
+  claim if result { @has_no_plan(other_end, lenient, strict) }
 
   mark = @highest_possible_mark(lenient)
   other_mark = @mark_for(other_end.second.seeds, mark)
-  if other_mark > other_end.unreachable_mark() { return true }
+  if other_mark > other_end.unreachable_mark() { return false }
 
   too_low = other_end.plan(strict, other_mark)
-  if other_end.is_well_within_limit(too_low, :buyer) { return true }
-  if not other_end.bounds.breaks_limit(too_low, :buyer) { return true }
+  if other_end.is_well_within_limit(too_low, :buyer) { return false }
+  if not other_end.bounds.breaks_limit(too_low, :buyer) { return false }
   if mark < @unreachable_mark() and not @bounds.breaks_limit(@plan(lenient, mark + 1), :grower) {
-    return true
+    return false
   }
 
   proof no_mark_is_left(self, other_end, lenient, strict, mark)
-  false
+  true
 }
 
 // Carries a mark over to a second batch of another size, so that it's no easier to reach.
@@ -95,7 +107,7 @@ pub fn Sowing.qualifying_plan(self, cuts: Cuts) -> Plan? {
   claim if result is some(plan) { @bounds.can_judge(plan) and Cuts.of(plan) == cuts }
 
   // A close call on one limit isn't worth settling if the other is surely broken.
-  if not @may_have_plan(self, cuts, cuts) { return none }
+  if @is_hopeless_without_coin(self, cuts, cuts) { return none }
 
   mark = last_where(0, @unreachable_mark(), tried => @meets_limit(@plan(cuts, tried), :grower))
   plan = @plan(cuts, mark)

@@ -53,20 +53,18 @@ test "a whole span of second batches is ruled out, if only a coin would save the
   // A poor lot is too often perfect until there are 2,302 seeds.
   var high = BatchCache.new(Request { ..usual_request, good: 99.99, poor: 99.9, grower_risk: 75 })
   perfect = Cuts { fail_below: 1000, pass_from: 1001 }
-  expect Sowing.new(edit high, 1000, 1301).may_suffice(perfect)
-  expect not Sowing.new(edit high, 1000, 700)
-    .may_have_plan(Sowing.new(edit high, 1000, 1301), perfect, perfect)
-  expect Sowing.new(edit high, 1000, 700)
-    .may_have_plan(Sowing.new(edit high, 1000, 1302), perfect, perfect)
+  smallest = Sowing.new(edit high, 1000, 700)
+  expect not Sowing.new(edit high, 1000, 1301).is_hopeless_with_coin(perfect)
+  expect smallest.is_hopeless_without_coin(Sowing.new(edit high, 1000, 1301), perfect, perfect)
+  expect not smallest.is_hopeless_without_coin(Sowing.new(edit high, 1000, 1302), perfect, perfect)
 
   // A good lot too often has no seed come up until there are 2,995.
   var low = BatchCache.new(Request { ..usual_request, good: 0.1, poor: 0, buyer_risk: 75 })
   barren = Cuts { fail_below: 0, pass_from: 1 }
-  expect Sowing.new(edit low, 1000, 1994).may_suffice(barren)
-  expect not Sowing.new(edit low, 1000, 1994)
-    .may_have_plan(Sowing.new(edit low, 1000, 1000), barren, barren)
-  expect Sowing.new(edit low, 1000, 1995)
-    .may_have_plan(Sowing.new(edit low, 1000, 1000), barren, barren)
+  other_end = Sowing.new(edit low, 1000, 1000)
+  expect not Sowing.new(edit low, 1000, 1994).is_hopeless_with_coin(barren)
+  expect Sowing.new(edit low, 1000, 1994).is_hopeless_without_coin(other_end, barren, barren)
+  expect not Sowing.new(edit low, 1000, 1995).is_hopeless_without_coin(other_end, barren, barren)
 }
 
 test "a risk that's over its limit by less than rounding can show is refused" {
