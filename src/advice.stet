@@ -7,7 +7,8 @@ import ./plan { Plan }
 import ./promise { differs_only_in_mark }
 import ./promise { has_fairest_mark, is_cheapest, is_smallest_single_stage, keeps_promise }
 import ./request { Request }
-import ./search
+import ./search { best_plan }
+import ./single_stage { best_single_stage }
 
 pub type Advice {
   pub readonly request: Request,
@@ -30,8 +31,8 @@ pub fn advise(request: Request) -> Advice? {
   }
 
   var batches = BatchCache.new(request)
-  smallest = search.best_single_stage(edit batches)
-  cheapest = try search.best_plan(edit batches, smallest)
+  smallest = best_single_stage(edit batches)
+  cheapest = try best_plan(edit batches, smallest)
   plan = finish(edit batches, cheapest)
   var single_stage: Plan? = none
   if smallest is some(single) {

@@ -29,6 +29,17 @@ pub fn SmallRequest.request(self) -> Request {
   }
 }
 
+// Limits of 1%, 10%, 19% and 50% are exactly the risks of some small plans.
+pub fn for_small_requests(tray: Int, bench: Int, check: fn(SmallRequest)) {
+  for good in 1..=10 {
+    for poor in 0..good {
+      for (grower_risk, buyer_risk) in [(1, 10), (5, 5), (10, 1), (10, 10), (19, 25), (50, 50)] {
+        check(SmallRequest { good, poor, grower_risk, buyer_risk, tray, bench })
+      }
+    }
+  }
+}
+
 // Returns the smallest single-stage test, with the highest pass mark that will do.
 pub fn SmallRequest.best_single_stage(self) -> Plan? {
   for trays in 1..=@bench {

@@ -13,6 +13,7 @@ import ./batch_cache { BatchCache }
 import ./bisect { last_where }
 import ./exact
 import ./family { Family, Span }
+import ./fewest_trays { are_too_few }
 import ./first_batch { FirstBatch }
 import ./odds { Odds }
 import ./perfect_lot { one_stage_is_enough }
@@ -21,68 +22,6 @@ import ./promise { is_cheapest, is_no_dearer, is_smallest_single_stage, keeps_pr
 import ./request { Request }
 import ./second_batch { sowing_less_keeps_the_limit }
 import ./sowing { Sowing }
-
-// Returns the smallest single-stage test that meets both limits and fits the bench.
-pub fn best_single_stage(edit batches: BatchCache) -> Plan? {
-  claim batches.request == old batches.request
-  claim if succeeds { is_smallest_single_stage(result, batches.request) }
-
-  request = batches.request
-
-  // One more tray can spoil a test, since counts are whole numbers. So each size has to be tried.
-  for trays in (try fewest_conceivable_trays(edit batches))..request.bench + 1 {
-    invariant every other: Plan {
-      if other.second == 0 and keeps_promise(other, request) { other.first / request.tray >= trays }
-    }
-
-    seeds = trays * request.tray
-    cuts = FirstBatch.new(edit batches, seeds).boldest_cuts()
-    if cuts.pass_from <= cuts.fail_below { return Plan.single_stage(seeds, cuts.fail_below) }
-  }
-
-  none
-}
-
-// No test of any kind meets both limits with fewer trays than this in all. Returns none if the
-// whole bench is too few. It doubles its way up, so that a huge bench costs nothing.
-fn fewest_conceivable_trays(edit batches: BatchCache) -> Size? {
-  claim batches.request == old batches.request
-  claim if succeeds {
-    if result is some(trays) {
-      trays <= batches.request.bench and needs_more_than(trays - 1, batches.request)
-    } else {
-      needs_more_than(batches.request.bench, batches.request)
-    }
-  }
-
-  request = batches.request
-  bench = request.bench
-  var too_few = 0, trays = 1
-  while are_too_few(edit batches, trays) {
-    invariant batches.request == request and trays <= bench and needs_more_than(too_few, request)
-
-    if trays == bench { return none }
-    (too_few, trays) = (trays, min(2 * trays, bench))
-  }
-
-  last_where(too_few, trays - 1, fewer => are_too_few(edit batches, fewer)) + 1
-}
-
-// Every qualifying plan takes more trays than this, with both batches together.
-spec fn needs_more_than(trays: Int, request: Request) -> Bool {
-  every other: Plan {
-    if keeps_promise(other, request) { other.first + other.second > trays * request.tray }
-  }
-}
-
-// Returns true only if no plan qualifies with this many trays in all.
-fn are_too_few(edit batches: BatchCache, trays: Size) -> Bool {
-  claim batches.request == old batches.request
-  claim if succeeds and result { needs_more_than(trays, batches.request) }
-
-  seeds = trays * batches.request.tray
-  FirstBatch.new(edit batches, seeds).is_too_small()
-}
 
 // Returns the best plan of one stage or two, given the best of one.
 pub fn best_plan(edit batches: BatchCache, single_stage: Plan?) -> Plan? {
