@@ -2,6 +2,7 @@
 import ./binomial { Distribution }
 import ./bisect { last_where }
 import ./plan { Cuts, Plan }
+import ./promise { keeps_promise }
 import ./request { Request }
 
 // The numbers from `low` through `high`.
@@ -53,6 +54,19 @@ pub spec fn Family.has_plan(self, plan: Plan, tray: Int) -> Bool {
     and plan.first == @first
     and plan.second % tray == 0
     and @has(plan.second / tray, plan.fail_below, plan.pass_from)
+}
+
+pub spec fn Family.has_no_qualifying_plan(self, request: Request) -> Bool {
+  every plan: Plan {
+    if @has_plan(plan, request.tray) { not keeps_promise(plan, request) }
+  }
+}
+
+pub spec fn is_cheapest_in(plan: Plan, family: Family, tray: Int) -> Bool {
+  plan.first == family.first
+    and plan.second == family.second_trays.low * tray
+    and plan.fail_below == family.fail_below.high
+    and plan.pass_from == family.pass_from.low
 }
 
 // Returns a plan that uses the fewest seeds in the family. Its pass mark makes no difference to

@@ -11,17 +11,16 @@ import ./average_bounds { averages_at_most, bounds_put_in_order, first_batch_is_
 import ./average_bounds { sowing_more_is_dearer }
 import ./batch_cache { BatchCache }
 import ./bisect { last_where }
-import ./exact
-import ./family { Family, Span }
+import ./family { Family, Span, is_cheapest_in }
+import ./family_checks { cheapest_member, is_hopeless, qualifies_after, sows_again_too_often }
+import ./family_checks { starting_with }
 import ./fewest_trays { are_too_few }
-import ./first_batch { FirstBatch }
 import ./odds { Odds }
 import ./perfect_lot { one_stage_is_enough }
 import ./plan { Plan }
 import ./promise { is_cheapest, is_no_dearer, is_smallest_single_stage, keeps_promise }
+import ./ranking { is_better }
 import ./request { Request }
-import ./second_batch { sowing_less_keeps_the_limit }
-import ./sowing { Sowing }
 
 // Returns the best plan of one stage or two, given the best of one.
 pub fn best_plan(edit batches: BatchCache, single_stage: Plan?) -> Plan? {
@@ -88,32 +87,6 @@ fn is_cramped(edit batches: BatchCache, single_stage: Plan?) -> Bool {
   fewer = request.most_trays() - cramped_seeds.ceil_div(request.tray)
   if single_stage is some(plan) and plan.first <= fewer * request.tray { return false }
   fewer < 1 or are_too_few(edit batches, fewer)
-}
-
-// Returns all the two-stage plans worth trying with this first batch, which mustn't be a test by
-// itself.
-fn starting_with(edit batches: BatchCache, trays: Size) -> Family {
-  spec request = old batches.request
-  claim batches.request == request
-  claim if succeeds {
-    every other: Plan {
-      if qualifies_after(trays, other, request) { result.has_plan(other, request.tray) }
-    }
-  }
-
-  first = trays * batches.request.tray
-  boldest = FirstBatch.new(edit batches, first).boldest_cuts_with_room()
-  Family {
-    first,
-    second_trays: Span { low: 1, high: batches.request.room_after(trays) },
-    fail_below: Span { low: 0, high: boldest.fail_below },
-    pass_from: Span { low: boldest.pass_from, high: first + 1 },
-  }
-}
-
-// Whether the plan qualifies, and has a second batch after a first of this many trays.
-spec fn qualifies_after(trays: Int, plan: Plan, request: Request) -> Bool {
-  keeps_promise(plan, request) and plan.second > 0 and plan.first / request.tray == trays
 }
 
 type Waiting { family: Family, least_average: i128 }
@@ -332,100 +305,4 @@ proof fn matching_cheapest_matches_all(
   } by {
     sowing_more_is_dearer(cheapest, other, request)
   }
-}
-
-spec fn is_cheapest_in(plan: Plan, family: Family, tray: Int) -> Bool {
-  plan.first == family.first
-    and plan.second == family.second_trays.low * tray
-    and plan.fail_below == family.fail_below.high
-    and plan.pass_from == family.pass_from.low
-}
-
-// A family's cheapest plan also needs a second batch least often. So if that plan breaks the
-// second-batch limit, they all do.
-fn sows_again_too_often(edit batches: BatchCache, family: Family) -> Bool {
-  spec request = old batches.request
-  claim batches.request == request
-  claim if succeeds and result {
-    every other: Plan {
-      if family.has_plan(other, request.tray) { not keeps_promise(other, request) }
-    }
-  }
-
-  cheapest = family.cheapest_plan(batches.request.tray)
-  if batches.meets_second_batch_limit(cheapest) { return false }
-
-  prove every other: Plan {
-    if family.has_plan(other, request.tray) { not keeps_promise(other, request) }
-  } by {
-    if keeps_promise(other, request) { sowing_less_keeps_the_limit(cheapest, other, request) }
-  }
-
-  true
-}
-
-// Returns true only if none of the family's plans meets both limits.
-fn is_hopeless(edit batches: BatchCache, family: Family) -> Bool {
-  spec request = old batches.request
-  claim batches.request == request
-  claim if succeeds and result {
-    every other: Plan {
-      if family.has_plan(other, request.tray) { not keeps_promise(other, request) }
-    }
-  }
-
-  // The room that's left differs for each first batch, but a round size is likely to be known.
-  most_trays = family.second_trays.round_ceiling()
-  largest = Sowing.new(edit batches, family.first, most_trays * batches.request.tray)
-  if largest.is_hopeless_with_coin(family.widest_cuts()) { return true }
-
-  // That bound allows a coin, so it's loose at rates near 0% or 100%, where one count is very
-  // likely. But near 100% a larger second batch seldom has more dormant seeds, and near 0% it
-  // seldom has more that germinate, so one mark on those can speak for the whole span.
-  smallest = Sowing.new(edit batches, family.first, family.second_trays.low * batches.request.tray)
-  (lenient, strict) = (family.most_lenient_cuts(), family.strictest_cuts())
-  if batches.request.good > 50 {
-    smallest.is_hopeless_without_coin(largest, lenient, strict)
-  } else {
-    largest.is_hopeless_without_coin(smallest, lenient, strict)
-  }
-}
-
-// Returns the family's cheapest plan, if that meets both limits.
-fn cheapest_member(edit batches: BatchCache, family: Family) -> Plan? {
-  spec request = old batches.request
-  claim batches.request == request
-  claim if succeeds and result is some(plan) { is_cheapest_in(plan, family, request.tray) }
-  claim if succeeds and result is none {
-    every other: Plan {
-      if is_cheapest_in(other, family, request.tray) { not keeps_promise(other, request) }
-    }
-  }
-
-  smallest = Sowing.new(edit batches, family.first, family.second_trays.low * batches.request.tray)
-  smallest.qualifying_plan(family.narrowest_cuts())
-}
-
-fn is_better(edit batches: BatchCache, plan: Plan, other: Plan) -> Bool {
-  spec asked = old batches.request
-  claim batches.request == asked
-  claim if succeeds {
-    if result { is_no_dearer(plan, other, asked) } else { is_no_dearer(other, plan, asked) }
-  }
-
-  request = batches.request
-  (most, others_least) = (batches.most_average(plan), batches.least_average(other))
-  if most < others_least {
-    proof bounds_put_in_order(plan, other, request, most, others_least)
-    return true
-  }
-
-  order = exact.average_seeds(plan, request.good).compare(exact.average_seeds(other, request.good))
-  order < 0 or (order == 0 and tie_rank(plan) < tie_rank(other))
-}
-
-// Between equal averages, the winner takes less of the bench, or else sows more at first. A
-// family's cheapest member has to rank first in it, so the narrower cuts come next.
-fn tie_rank(plan: Plan) -> (Int, Int, Int, Int) {
-  (plan.most_seeds(), plan.second, -plan.fail_below, plan.pass_from)
 }
