@@ -4,6 +4,11 @@ import ./model { SmallRequest }
 
 fn SmallRequest.has_plan(self) -> Bool { @best_plan() is not none }
 
+fn findings(request: Request) -> Findings {
+  :tried(found) = ways_forward(request) else panic("this bench is small enough to try")
+  found
+}
+
 type Tenths = Int where 0 <= it <= 10
 type Hundredths = Int where 1 <= it <= 99
 type Few = Int where 1 <= it <= 2
@@ -33,11 +38,12 @@ test "the ways forward are the model's, as far as it reaches" (
 
   if small.has_plan() { return }
 
-  ways = ways_forward(small.request())
-  expect ways.clearing_helps == SmallRequest { ..small, clear_bench: true }.has_plan()
-  expect ways.dropping_limit_helps == SmallRequest { ..small, second_batch_limit: none }.has_plan()
+  found = findings(small.request())
+  expect found.helpful.has(:clear_bench) == SmallRequest { ..small, clear_bench: true }.has_plan()
+  expect found.helpful.has(:drop_limit)
+    == SmallRequest { ..small, second_batch_limit: none }.has_plan()
   for trays in 1..=6 / tray {
-    will_do = ways.smallest_bench is some(smallest) and smallest <= trays
+    will_do = found.smallest_bench is some(smallest) and smallest <= trays
     expect will_do == SmallRequest { ..small, bench: trays }.has_plan()
   }
 }
@@ -47,18 +53,17 @@ const perfect = Request { ..usual_request, good: 100, poor: 99.9, buyer_risk: 13
 const just_too_strict = Request { ..perfect, buyer_risk: 13.51 }
 
 test "the smallest bench may hold 2,000 seeds, and no more" {
-  expect ways_forward(perfect).smallest_bench == 2_000
-  expect ways_forward(Request { ..perfect, tray: 1_000, bench: 1 }).smallest_bench == 2
-  expect ways_forward(Request { ..perfect, tray: each(3, 1_999), bench: 1 }).smallest_bench is none
-  expect ways_forward(Request { ..just_too_strict, bench: each(8, 2_000) }).smallest_bench is none
+  expect findings(perfect).smallest_bench == 2_000
+  expect findings(Request { ..perfect, tray: 1_000, bench: 1 }).smallest_bench == 2
+  expect findings(Request { ..perfect, tray: each(3, 1_999), bench: 1 }).smallest_bench is none
+  expect findings(Request { ..just_too_strict, bench: each(8, 2_000) }).smallest_bench is none
 }
 
 test "the other ways are tried on a bench of 2,000 seeds" {
   request = Request { ..perfect, buyer_risk: 5, tray: 2_000, bench: 1 }
-  expect ways_forward(request)
-    == WaysForward { smallest_bench: none, clearing_helps: true, dropping_limit_helps: false }
-  expect ways_forward(Request { ..request, clear_bench: true, second_batch_limit: 99 })
-    == WaysForward { smallest_bench: none, clearing_helps: false, dropping_limit_helps: true }
+  expect findings(request) == Findings { smallest_bench: none, helpful: [:clear_bench] }
+  expect findings(Request { ..request, clear_bench: true, second_batch_limit: 99 })
+    == Findings { smallest_bench: none, helpful: [:drop_limit] }
 }
 
 test "no way is offered from probabilities that don't sum to one" {
