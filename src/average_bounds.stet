@@ -3,8 +3,10 @@ import big { power }
 import ./lower_bounds { LowerBounds, one }
 import ./odds { Odds, tails_shrink }
 import ./plan { Plan }
-import ./promise { is_no_dearer, seeds_by_tails, seeds_weight }
+import ./promise { is_no_dearer, second_batch_by_tails, second_batch_weight }
+import ./promise { seeds_by_tails, seeds_weight }
 import ./request { Request }
+import ./second_batch { sowing_less_is_rarer, sows_as_much }
 
 pub spec fn averages_at_least(plan: Plan, odds: Odds, bound: Int) -> Bool {
   bound * power(odds.whole(), plan.first) <= one * seeds_weight(plan, odds, 0)
@@ -14,34 +16,29 @@ pub spec fn averages_at_most(plan: Plan, odds: Odds, bound: Int) -> Bool {
   bound * power(odds.whole(), plan.first) >= one * seeds_weight(plan, odds, 0)
 }
 
-// Whether the other plan has the same first batch, and sows as large a second whenever this does.
-pub spec fn sows_as_much(other: Plan, plan: Plan) -> Bool {
-  other.first == plan.first
-    and other.second >= plan.second
-    and other.fail_below <= plan.fail_below
-    and other.pass_from >= plan.pass_from
-}
-
 pub fn least_average(plan: Plan, first: LowerBounds) -> i128 {
   proved require first.seeds == plan.first
   claim averages_at_least(plan, first.odds, result)
 
-  undecided = first.between(plan.fail_below, plan.pass_from)
-  proof seeds_by_tails(plan, first.odds)
-  i128(plan.first) * one + i128(plan.second) * undecided
+  proof seeds_by_second_batch(plan, first.odds)
+  i128(plan.first) * one + i128(plan.second) * second_batch.least_chance(plan, first)
 }
 
 pub fn most_average(plan: Plan, first: LowerBounds) -> i128 {
   proved require first.seeds == plan.first
   claim averages_at_most(plan, first.odds, result)
 
-  undecided = one - first.below(plan.fail_below) - first.at_least(plan.pass_from)
-  proof seeds_by_tails(plan, first.odds)
-  i128(plan.first) * one + i128(plan.second) * undecided
+  proof seeds_by_second_batch(plan, first.odds)
+  i128(plan.first) * one + i128(plan.second) * second_batch.most_chance(plan, first)
 }
 
-spec fn undecided_weight(plan: Plan, odds: Odds) -> Int {
-  odds.at_least(plan.first, plan.fail_below) - odds.at_least(plan.first, plan.pass_from)
+proof fn seeds_by_second_batch(plan: Plan, odds: Odds) {
+  claim seeds_weight(plan, odds, 0)
+    == plan.first * power(odds.whole(), plan.first)
+      + plan.second * second_batch_weight(plan, odds, 0)
+
+  seeds_by_tails(plan, odds)
+  second_batch_by_tails(plan, odds, 0)
 }
 
 pub proof fn bounds_put_in_order(plan: Plan, other: Plan, request: Request, most: Int, least: Int) {
@@ -62,15 +59,14 @@ pub proof fn sowing_more_is_dearer(plan: Plan, other: Plan, request: Request) {
   claim is_no_dearer(plan, other, request)
 
   odds = Odds.of(request.good)
-  seeds_by_tails(plan, odds)
-  tails_shrink(odds, plan.first, other.fail_below, plan.fail_below)
-  tails_shrink(odds, plan.first, plan.fail_below, plan.pass_from)
-  tails_shrink(odds, plan.first, plan.pass_from, other.pass_from)
+  seeds_by_second_batch(plan, odds)
+  seeds_by_second_batch(other, odds)
+  sowing_less_is_rarer(plan, other, odds)
   product_grows(
     plan.second,
-    undecided_weight(plan, odds),
+    second_batch_weight(plan, odds, 0),
     other.second,
-    undecided_weight(other, odds),
+    second_batch_weight(other, odds, 0),
   )
   mul_monotonic(
     seeds_weight(plan, odds, 0),

@@ -1,14 +1,34 @@
-// Whether a plan keeps the second-batch limit. The bounds in whole numbers settle all but a close
-// call, which takes exact fractions.
-import ./average_bounds { sows_as_much }
+// Bounds on how often a plan sows a second batch, in the fixed point of lower_bounds.stet, and
+// whether that keeps the second-batch limit.
+import big { power }
 import ./exact
-import ./lower_bounds { LowerBounds, one }
+import ./lower_bounds { LowerBounds, is_under, one }
 import ./odds { Odds, tails_shrink }
 import ./plan { Plan }
-import ./promise { keeps_second_batch_limit, second_batch_by_tails, sows_again_at_most }
+import ./promise { keeps_second_batch_limit, second_batch_by_tails, second_batch_weight }
+import ./promise { sows_again_at_most }
 import ./request { Rate, Request, certain }
 import ./risk_bounds { BatchBounds }
 
+pub fn least_chance(plan: Plan, first: LowerBounds) -> Int {
+  proved require first.seeds == plan.first
+  spec all = power(first.odds.whole(), plan.first)
+  claim is_under(result, second_batch_weight(plan, first.odds, 0), all)
+
+  proof second_batch_by_tails(plan, first.odds, 0)
+  first.between(plan.fail_below, plan.pass_from)
+}
+
+pub fn most_chance(plan: Plan, first: LowerBounds) -> Int {
+  proved require first.seeds == plan.first
+  spec all = power(first.odds.whole(), plan.first)
+  claim result * all >= one * second_batch_weight(plan, first.odds, 0)
+
+  proof second_batch_by_tails(plan, first.odds, 0)
+  one - first.below(plan.fail_below) - first.at_least(plan.pass_from)
+}
+
+// The bounds settle all but a close call, which takes exact fractions.
 pub fn meets_limit(plan: Plan, request: Request, first: BatchBounds) -> Bool {
   proved require first.are_for(request, plan.first)
   claim result == keeps_second_batch_limit(plan, request)
@@ -22,12 +42,18 @@ fn is_within(limit: Rate, plan: Plan, rate: Rate, first: LowerBounds) -> Bool {
   proved require first.odds == Odds.of(rate) and first.seeds == plan.first
   claim result == sows_again_at_most(plan, rate, limit)
 
-  proof second_batch_by_tails(plan, first.odds, 0)
-  least = first.between(plan.fail_below, plan.pass_from)
-  most = one - first.below(plan.fail_below) - first.at_least(plan.pass_from)
+  (least, most) = (least_chance(plan, first), most_chance(plan, first))
   allowed = i128(limit.units) * one
   if i128(least) * certain > allowed { return false }
   i128(most) * certain <= allowed or exact.sows_again_at_most(plan, rate, limit)
+}
+
+// Whether the other plan has the same first batch, and sows as large a second whenever this does.
+pub spec fn sows_as_much(other: Plan, plan: Plan) -> Bool {
+  other.first == plan.first
+    and other.second >= plan.second
+    and other.fail_below <= plan.fail_below
+    and other.pass_from >= plan.pass_from
 }
 
 // Narrower cuts call for a second batch less often, whatever the lot.
@@ -40,10 +66,11 @@ pub proof fn sowing_less_keeps_the_limit(plan: Plan, other: Plan, request: Reque
   sowing_less_is_rarer(plan, other, Odds.of(request.poor))
 }
 
-proof fn sowing_less_is_rarer(plan: Plan, other: Plan, odds: Odds) {
+pub proof fn sowing_less_is_rarer(plan: Plan, other: Plan, odds: Odds) {
   require sows_as_much(other, plan)
-  claim promise.second_batch_weight(plan, odds, 0) <= promise.second_batch_weight(other, odds, 0)
+  claim 0 <= second_batch_weight(plan, odds, 0) <= second_batch_weight(other, odds, 0)
 
   tails_shrink(odds, plan.first, other.fail_below, plan.fail_below)
+  tails_shrink(odds, plan.first, plan.fail_below, plan.pass_from)
   tails_shrink(odds, plan.first, plan.pass_from, other.pass_from)
 }
