@@ -103,7 +103,7 @@ fn usage(plan: Plan, request: Request) -> Text {
   unicode.format_table(lines, [:left, :right, :right, :right])
 }
 
-// With as many decimal places as its limit, a share can't be rounded to above it.
+// The share of lots that sow again has as many places as its limit, so it can't round to above it.
 fn share_places(request: Request) -> Int {
   limit = request.second_batch_limit else return 1
   (_, some(decimals)) = limit.text().without_trailing_zeros().cut('.') else return 1
@@ -114,9 +114,9 @@ fn comparison(advice: Advice) -> Text {
   single = advice.single_stage else return "No single-stage test fits on this bench.\n"
   (size, mark) = (batch(single.first, advice.request), single.pass_from.with_commas())
   saved = F64(single.first) - exact.average_seeds(advice.plan, advice.request.good).to_float()
-  share = (100.0 * saved / F64(single.first)).to_fixed(1)
+  percent_saved = (100.0 * saved / F64(single.first)).to_fixed(1)
   "A single-stage test takes {size}, and passes at {mark} or more.\n"
-    + "For a good lot, this plan saves {saved.to_fixed(1)} seeds on average ({share}%).\n"
+    + "For a good lot, this plan saves {saved.to_fixed(1)} seeds on average ({percent_saved}%).\n"
 }
 
 // Describes a number of seeds, as in "50 seeds (2 trays)".

@@ -137,8 +137,8 @@ pub fn Family.split_by_cost(self, good: Distribution) -> (Family, Family)? {
 }
 
 // Splits a family that only its risks can rule out. The second batch comes first, because the bound
-// that allows no coin is loose for more than one size. Then it's the cut that can take the larger
-// share of a limit, on the lots that it would wrong.
+// that allows no coin is loose for more than one size. Then it's the cut that can use up more
+// of a limit, on the lots that it would wrong.
 pub fn Family.split_by_risk(
   self,
   good: Distribution,
@@ -149,9 +149,9 @@ pub fn Family.split_by_risk(
 
   if not @second_trays.is_single() { return @split_second() }
 
-  grower_share = spread(@fail_below, good) / F64(request.grower_risk)
-  buyer_share = spread(@pass_from, poor) / F64(request.buyer_risk)
-  @split_cuts(grower_share > buyer_share, good, poor)
+  grower_ratio = spread(@fail_below, good) / F64(request.grower_risk)
+  buyer_ratio = spread(@pass_from, poor) / F64(request.buyer_risk)
+  @split_cuts(grower_ratio > buyer_ratio, good, poor)
 }
 
 fn Family.has_single_cuts(self) -> Bool { @fail_below.is_single() and @pass_from.is_single() }

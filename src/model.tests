@@ -75,7 +75,7 @@ pub fn SmallRequest.best_plan(self) -> Plan? {
   best
 }
 
-// Tries every final pass mark, and takes the highest of those whose larger share is least.
+// Tries every final pass mark, and takes the highest of those whose larger ratio is least.
 pub fn SmallRequest.with_fairest_mark(self, plan: Plan) -> Plan {
   plans = List.filled_by(plan.first + plan.second + 2, mark => if plan.second == 0 {
     Plan { ..plan, fail_below: mark, pass_from: mark, total_to_pass: mark }
@@ -83,11 +83,11 @@ pub fn SmallRequest.with_fairest_mark(self, plan: Plan) -> Plan {
     Plan { ..plan, total_to_pass: mark }
   })
 
-  plans.reversed().min_by(other => @larger_share(other)) else panic("there's a mark")
+  plans.reversed().min_by(other => @larger_ratio(other)) else panic("there's a mark")
 }
 
 // Divides each risk by its limit, and returns the larger, times both limits and 10 for each seed.
-fn SmallRequest.larger_share(self, plan: Plan) -> Int {
+fn SmallRequest.larger_ratio(self, plan: Plan) -> Int {
   failing = 10.pow(plan.first + plan.second) - passing(plan, @good)
   max(failing * @buyer_risk, passing(plan, @poor) * @grower_risk)
 }

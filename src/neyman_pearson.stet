@@ -32,27 +32,29 @@ pub spec fn are_one_mark_apart(lenient: Plan, strict: Plan) -> Bool {
     and (same_cuts or lenient.second == 0)
 }
 
-// A weighted coin, which chooses the plan to follow.
-pub spec data Mix { lenient: Plan, strict: Plan, lenient_share: Int, strict_share: Int }
+// A weighted coin, which chooses the plan to follow. Its tosses fall to each in this proportion.
+pub spec data Mix { lenient: Plan, strict: Plan, lenient_tosses: Int, strict_tosses: Int }
 
 pub spec fn Mix.breaks_limit(self, request: Request, party: Party) -> Bool {
   odds = Odds.of(request.rate(party))
-  risk = @lenient_share * risk_weight(@lenient, odds, party)
-    + @strict_share * risk_weight(@strict, odds, party)
+  risk = @lenient_tosses * risk_weight(@lenient, odds, party)
+    + @strict_tosses * risk_weight(@strict, odds, party)
   risk * certain
-    > (@lenient_share + @strict_share) * (request.limit(party).units * all_weight(@lenient, odds))
+    > (@lenient_tosses + @strict_tosses) * (request.limit(party).units * all_weight(@lenient, odds))
 }
 
 // If the mix breaks both limits, then the other plan breaks at least one.
 pub proof fn no_plan_beats_a_mix(mix: Mix, other: Plan, request: Request) {
-  require mix.lenient_share >= 0, mix.strict_share >= 0, are_one_mark_apart(mix.lenient, mix.strict)
+  require mix.lenient_tosses >= 0,
+    mix.strict_tosses >= 0,
+    are_one_mark_apart(mix.lenient, mix.strict)
   require leaves_as_much_open(start(mix.lenient), start(other))
   require leaves_as_much_open(start(mix.strict), start(other))
   require mix.breaks_limit(request, :grower), mix.breaks_limit(request, :buyer)
   require request.poor > 0 or request.good < 100  // Otherwise both prices may be 0.
   claim not (protects_grower(other, request) and protects_buyer(other, request))
 
-  Mix { lenient, strict, lenient_share, strict_share } = mix
+  Mix { lenient, strict, lenient_tosses, strict_tosses } = mix
   (good, poor) = (Odds.of(request.good), Odds.of(request.poor))
   seeds = lenient.first + lenient.second
   lots = Lots { good, poor, seeds, tie: lenient.total_to_pass }
@@ -75,8 +77,8 @@ pub proof fn no_plan_beats_a_mix(mix: Mix, other: Plan, request: Request) {
       grower: request.grower_risk.units * power(good.whole(), seeds),
       buyer: request.buyer_risk.units * power(poor.whole(), seeds),
     },
-    lenient_share,
-    strict_share,
+    lenient_tosses,
+    strict_tosses,
   )
 }
 
@@ -210,24 +212,24 @@ proof fn cheapest_risks_cant_both_be_higher(
   strict: Pair,
   other: Pair,
   limits: Pair,
-  lenient_share: Int,
-  strict_share: Int,
+  lenient_tosses: Int,
+  strict_tosses: Int,
 ) {
-  spec shares = lenient_share + strict_share
-  spec grower = lenient_share * lenient.grower + strict_share * strict.grower
-  spec buyer = lenient_share * lenient.buyer + strict_share * strict.buyer
+  spec tosses = lenient_tosses + strict_tosses
+  spec grower = lenient_tosses * lenient.grower + strict_tosses * strict.grower
+  spec buyer = lenient_tosses * lenient.buyer + strict_tosses * strict.buyer
 
   require prices.grower >= 0, prices.buyer >= 0, prices.grower + prices.buyer > 0
-  require lenient_share >= 0, strict_share >= 0
+  require lenient_tosses >= 0, strict_tosses >= 0
   require cost(prices, lenient) <= cost(prices, other), cost(prices, strict) <= cost(prices, other)
-  require grower * certain > shares * limits.grower, buyer * certain > shares * limits.buyer
+  require grower * certain > tosses * limits.grower, buyer * certain > tosses * limits.buyer
 
   claim other.grower * certain > limits.grower or other.buyer * certain > limits.buyer
 
-  mul_monotonic(cost(prices, lenient), cost(prices, other), lenient_share)
-  mul_monotonic(cost(prices, strict), cost(prices, other), strict_share)
+  mul_monotonic(cost(prices, lenient), cost(prices, other), lenient_tosses)
+  mul_monotonic(cost(prices, strict), cost(prices, other), strict_tosses)
   if other.grower * certain <= limits.grower and other.buyer * certain <= limits.buyer {
-    scaling_keeps_order(shares * other.grower, grower, prices.grower)
-    scaling_keeps_order(shares * other.buyer, buyer, prices.buyer)
+    scaling_keeps_order(tosses * other.grower, grower, prices.grower)
+    scaling_keeps_order(tosses * other.buyer, buyer, prices.buyer)
   }
 }

@@ -95,7 +95,7 @@ spec fn is_one_batch_on_bench(plan: Plan, request: Request) -> Bool {
   plan.second == 0 and fills_whole_trays_on_bench(plan, request)
 }
 
-// Taking each risk as a share of its limit, no other final pass mark makes the larger share
+// With each risk divided by its limit, no other final pass mark makes the larger ratio
 // smaller, and no higher one ties.
 pub spec fn has_fairest_mark(plan: Plan, request: Request) -> Bool {
   every other: Plan {
@@ -104,8 +104,8 @@ pub spec fn has_fairest_mark(plan: Plan, request: Request) -> Bool {
 }
 
 pub spec fn is_no_less_fair(plan: Plan, other: Plan, request: Request) -> Bool {
-  (share, others_share) = (larger_share(plan, request), larger_share(other, request))
-  share < others_share or (share == others_share and plan.final_mark() >= other.final_mark())
+  (ratio, others_ratio) = (larger_ratio(plan, request), larger_ratio(other, request))
+  ratio < others_ratio or (ratio == others_ratio and plan.final_mark() >= other.final_mark())
 }
 
 pub spec fn differs_only_in_mark(plan: Plan, other: Plan) -> Bool {
@@ -113,13 +113,13 @@ pub spec fn differs_only_in_mark(plan: Plan, other: Plan) -> Bool {
   other.first == plan.first and other.second == plan.second and (same_cuts or plan.second == 0)
 }
 
-pub spec fn larger_share(plan: Plan, request: Request) -> Int {
-  max(share_of_limit(plan, request, :grower), share_of_limit(plan, request, :buyer))
+pub spec fn larger_ratio(plan: Plan, request: Request) -> Int {
+  max(ratio_to_limit(plan, request, :grower), ratio_to_limit(plan, request, :buyer))
 }
 
 // The party's risk divided by its limit. It's over a denominator that's the same for both parties,
 // and for all plans with as many seeds.
-pub spec fn share_of_limit(plan: Plan, request: Request, party: Party) -> Int {
+pub spec fn ratio_to_limit(plan: Plan, request: Request, party: Party) -> Int {
   other: Party = if party == :grower { :buyer } else { :grower }
   risk_weight(plan, Odds.of(request.rate(party)), party)
     * (all_weight(plan, Odds.of(request.rate(other))) * request.limit(other).units)

@@ -88,11 +88,11 @@ pub fn RiskBounds.mix_breaks_limits(self, lenient: Plan, strict: Plan) -> Bool {
   grower = (@least_risk(lenient, :grower), @least_risk(strict, :grower))
   buyer = (@least_risk(lenient, :buyer), @least_risk(strict, :buyer))
   too_high = just_over(@request, :grower)
-  shares = (max(grower.1 - too_high, 0), max(too_high - grower.0, 0))
-  if not mix_reaches(grower, shares, too_high) { return false }
-  if not mix_reaches(buyer, shares, just_over(@request, :buyer)) { return false }
+  tosses = (max(grower.1 - too_high, 0), max(too_high - grower.0, 0))
+  if not mix_reaches(grower, tosses, too_high) { return false }
+  if not mix_reaches(buyer, tosses, just_over(@request, :buyer)) { return false }
 
-  spec mix = Mix { lenient, strict, lenient_share: shares.0, strict_share: shares.1 }
+  spec mix = Mix { lenient, strict, lenient_tosses: tosses.0, strict_tosses: tosses.1 }
   proof mix_is_over(mix, grower.0, grower.1, @request, :grower)
   proof mix_is_over(mix, buyer.0, buyer.1, @request, :buyer)
   prove every other: Plan {
@@ -108,9 +108,9 @@ pub fn RiskBounds.mix_breaks_limits(self, lenient: Plan, strict: Plan) -> Bool {
 }
 
 // Whether the weighted average of two risks is at least this bound.
-fn mix_reaches(risks: (Int, Int), shares: (Int, Int), bound: Int) -> Bool {
-  total = i128(shares.0) + shares.1
-  total > 0 and i128(shares.0) * risks.0 + i128(shares.1) * risks.1 >= total * bound
+fn mix_reaches(risks: (Int, Int), tosses: (Int, Int), bound: Int) -> Bool {
+  total = i128(tosses.0) + tosses.1
+  total > 0 and i128(tosses.0) * risks.0 + i128(tosses.1) * risks.1 >= total * bound
 }
 
 // Returns the lowest bound that's above a party's limit.
@@ -263,18 +263,18 @@ proof fn over_the_limit(
 proof fn mix_is_over(mix: Mix, lenient: Int, strict: Int, request: Request, party: Party) {
   spec odds = Odds.of(request.rate(party))
   spec all = all_weight(mix.lenient, odds)
-  spec shares = mix.lenient_share + mix.strict_share
-  spec bound = mix.lenient_share * lenient + mix.strict_share * strict
+  spec tosses = mix.lenient_tosses + mix.strict_tosses
+  spec bound = mix.lenient_tosses * lenient + mix.strict_tosses * strict
 
-  require mix.lenient_share >= 0, mix.strict_share >= 0, shares > 0
+  require mix.lenient_tosses >= 0, mix.strict_tosses >= 0, tosses > 0
   require is_under(lenient, risk_weight(mix.lenient, odds, party), all)
   require is_under(strict, risk_weight(mix.strict, odds, party), all)
-  require bound >= shares * just_over(request, party)
+  require bound >= tosses * just_over(request, party)
 
   claim mix.breaks_limit(request, party)
 
   lenient_weight = risk_weight(mix.lenient, odds, party)
   strict_weight = risk_weight(mix.strict, odds, party)
-  weight = mix.lenient_share * lenient_weight + mix.strict_share * strict_weight
-  over_the_limit(bound, weight, all, shares, request, party)
+  weight = mix.lenient_tosses * lenient_weight + mix.strict_tosses * strict_weight
+  over_the_limit(bound, weight, all, tosses, request, party)
 }

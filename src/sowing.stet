@@ -177,7 +177,7 @@ pub fn Sowing.highest_possible_mark(self, cuts: Cuts) -> Size {
 }
 
 // Estimates the party's risk, divided by its limit.
-pub fn Sowing.share_of_limit(self, plan: Plan, party: Party) -> F64 {
+pub fn Sowing.ratio_to_limit(self, plan: Plan, party: Party) -> F64 {
   @risk(party, Cuts.of(plan), plan.total_to_pass) / @limit(party)
 }
 

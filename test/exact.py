@@ -137,12 +137,12 @@ def try_every_pair_of_batches(good, poor, limits, tray, bench, clear_bench, seco
 
 
 def fairest_mark(plan, good, poor, limits):
-    """Of all final pass marks, the highest one whose larger share of a risk limit is least."""
-    def larger_share(mark):
+    """Of all final pass marks, the highest one whose larger ratio of a risk to its limit is least."""
+    def larger_ratio(mark):
         other = (*plan[:4], mark) if plan[1] else (plan[0], 0, mark, mark, 0)
         return max(risk / limit for risk, limit in zip(risks(other, good, poor), limits))
 
-    return min(reversed(range(plan[0] + plan[1] + 2)), key=larger_share)
+    return min(reversed(range(plan[0] + plan[1] + 2)), key=larger_ratio)
 
 
 def smallest_single_stage(good, poor, limits, tray, bench):
