@@ -1,4 +1,4 @@
-import ./helpers { usual_request }
+import ./helpers { Rates, usual_request }
 import ./log_factorials { LogFactorials }
 import ./model { SmallRequest }
 import ./request { Rate, Risk }
@@ -46,19 +46,18 @@ test "the final pass marks are the model's" {
   }
 }
 
-type Few = Int where 1 <= it <= 30
+type UpToThirty = Int where 1 <= it <= 30
 
 test "no advice wastes seeds, and more room never makes it worse" (
-  rates: (Rate, Rate),
+  rates: Rates,
   grower_risk: Risk,
   buyer_risk: Risk,
-  tray: Few,
-  bench: Few,
+  tray: UpToThirty,
+  bench: UpToThirty,
   clear_bench: Bool,
   second_batch_limit: Rate?,
 ) {
-  (good, poor) = (max(rates.0, rates.1), min(rates.0, rates.1))
-  if good == poor { return }
+  Rates { good, poor } = rates
   request = Request {
     good,
     poor,

@@ -1,6 +1,5 @@
 import ./advice { advise }
-import ./helpers { Draw, usual_request }
-import ./request { Rate }
+import ./helpers { Draw, Rates, usual_request }
 
 // Reads a number as it's printed, with a comma before each three digits.
 fn read_number(printed: Str) -> Int {
@@ -169,11 +168,10 @@ fn decimals(figure: Str) -> Int { (figure.cut('.').1 else "").size }
 
 test "a share is the nearest at its limit's places, and never looks larger than the limit" (
   draw: Draw,
-  rates: (Rate, Rate),
+  rates: Rates,
   places: Places,
 ) {
-  (good, poor) = (max(rates.0, rates.1), min(rates.0, rates.1))
-  if good == poor { return }
+  Rates { good, poor } = rates
   plan = draw.plan(12)
   shares = [good, poor].map(rate => exact.second_batch_chance(plan, rate))
 

@@ -1,4 +1,5 @@
 import ./helpers { Draw, usual_request }
+import ./model { Tenths }
 import ./request { certain }
 
 test "a small plan, worked by hand" {
@@ -17,8 +18,6 @@ test "a risk that's exactly at its limit meets it" {
   expect meets_limit(plan, Request { ..usual_request, buyer_risk: 64 }, :buyer)
   expect not meets_limit(plan, Request { ..usual_request, buyer_risk: 63.9999 }, :buyer)
 }
-
-type Tenths = Int where 0 <= it <= 10
 
 test "the figures match following the plan for every fate of every seed" (
   draw: Draw,

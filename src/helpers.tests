@@ -1,6 +1,6 @@
 // What several modules' tests share.
 import ./plan { Plan }
-import ./request { Request }
+import ./request { Rate, Request }
 
 pub const usual_request = Request {
   good: 90,
@@ -10,6 +10,9 @@ pub const usual_request = Request {
   tray: 25,
   bench: 8,
 }
+
+// Any two rates that a request allows.
+pub data Rates { good: Rate, poor: Rate } where poor < good
 
 // Any five numbers, from which `plan` makes a valid plan.
 pub data Draw { first: u16, second: u16, low: u16, high: u16, total: u16 }

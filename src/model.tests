@@ -3,6 +3,12 @@
 import ./plan { Plan }
 import ./request { Percent, Request }
 
+pub type Tenths = Int where 0 <= it <= 10
+pub type Hundredths = Int where 1 <= it <= 99
+
+// Any two rates that a SmallRequest allows.
+pub data SmallRates { good: Tenths, poor: Tenths } where poor < good
+
 // A request with its rates in tenths and its limits in hundredths. A plan may have at most 16
 // seeds, so that chances fit an Int.
 pub data SmallRequest {

@@ -1,18 +1,14 @@
 import ./helpers { Draw, usual_request }
-import ./model { SmallRequest }
+import ./model { Hundredths, SmallRates, SmallRequest }
 import ./request { Rate, Risk }
-
-type Tenths = Int where 0 <= it <= 10
-type Hundredths = Int where 1 <= it <= 99
 
 test "any plan gets the model's mark, from any guess" (
   draw: Draw,
-  rates: (Tenths, Tenths),
+  rates: SmallRates,
   grower_risk: Hundredths,
   buyer_risk: Hundredths,
 ) {
-  (good, poor) = (max(rates.0, rates.1), min(rates.0, rates.1))
-  if good == poor { return }
+  SmallRates { good, poor } = rates
   small = SmallRequest { good, poor, grower_risk, buyer_risk, tray: 1, bench: 16 }
   plan = draw.plan(8)
   fairest = small.with_fairest_mark(plan)

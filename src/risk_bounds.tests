@@ -1,7 +1,6 @@
 // Never answering "true" would meet the claims, so these tests see that the bounds do tell.
 import ./exact
-import ./helpers { Draw, usual_request }
-import ./request { Rate }
+import ./helpers { Draw, Rates, usual_request }
 
 fn bounds_for(plan: Plan, request: Request) -> RiskBounds {
   first = Frozen.of(BatchBounds.new(request, plan.first))
@@ -16,9 +15,8 @@ fn expect_tight(plan: Plan, request: Request) {
   }
 }
 
-test "a bound is close to the exact risk" (draw: Draw, rates: (Rate, Rate)) {
-  if rates.0 == rates.1 { return }
-  request = Request { ..usual_request, good: max(rates.0, rates.1), poor: min(rates.0, rates.1) }
+test "a bound is close to the exact risk" (draw: Draw, rates: Rates) {
+  request = Request { ..usual_request, good: rates.good, poor: rates.poor }
   expect_tight(draw.plan(80), request)
 }
 

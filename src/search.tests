@@ -1,5 +1,5 @@
 import ./helpers { usual_request }
-import ./model { SmallRequest, for_small_requests }
+import ./model { Hundredths, SmallRates, SmallRequest, for_small_requests }
 import ./plan { Cuts }
 import ./single_stage { best_single_stage }
 
@@ -37,20 +37,17 @@ test "so it is with a second-batch limit" {
   })
 }
 
-type Tenths = Int where 0 <= it <= 10
-type Hundredths = Int where 1 <= it <= 99
 type SmallTray = Int where 1 <= it <= 4
 
 test "it's the model's for any limits" (
-  rates: (Tenths, Tenths),
+  rates: SmallRates,
   grower_risk: Hundredths,
   buyer_risk: Hundredths,
   tray: SmallTray,
   second_batch_limit: Hundredths,
 ) {
   set_time_limit(120s)
-  (good, poor) = (max(rates.0, rates.1), min(rates.0, rates.1))
-  if good == poor { return }
+  SmallRates { good, poor } = rates
   small = SmallRequest { good, poor, grower_risk, buyer_risk, tray, bench: 12 / tray }
   cleared = SmallRequest { ..small, bench: 6 / tray, clear_bench: true }
   for unlimited in [small, cleared] {

@@ -1,4 +1,4 @@
-import ./helpers { Draw, usual_request }
+import ./helpers { Draw, Rates, usual_request }
 
 fn meets(plan: Plan, request: Request, limit: Rate) -> Bool {
   limited = Request { ..request, second_batch_limit: limit }
@@ -20,12 +20,8 @@ test "a share that's over the limit by less than rounding can show is refused" {
   expect meets(plan, usual_request, 0.0001)
 }
 
-test "the limit that's just enough is the larger share, rounded up" (
-  draw: Draw,
-  rates: (Rate, Rate),
-) {
-  (good, poor) = (max(rates.0, rates.1), min(rates.0, rates.1))
-  if good == poor { return }
+test "the limit that's just enough is the larger share, rounded up" (draw: Draw, rates: Rates) {
+  Rates { good, poor } = rates
   (plan, request) = (draw.plan(80), Request { ..usual_request, good, poor })
   enough = max(
     exact.second_batch_chance(plan, good).percent_rounded_up(),

@@ -1,8 +1,7 @@
 import big { Integer }
 import ./fraction { Fraction }
-import ./helpers { Draw, usual_request }
+import ./helpers { Draw, Rates, usual_request }
 import ./lower_bounds
-import ./request { Rate }
 
 fn fixed_point(bound: i128) -> Fraction {
   Fraction { numerator: Integer.from_i128(bound), denominator: Integer.from_int(lower_bounds.one) }
@@ -24,9 +23,8 @@ fn expect_close_to_exact(plan: Plan, request: Request) {
   expect fixed_point(batches.most_average(plan)).compare(average) >= 0
 }
 
-test "an estimate is within its rounding of the exact risk" (draw: Draw, one: Rate, other: Rate) {
-  if one == other { return }
-  request = Request { ..usual_request, good: max(one, other), poor: min(one, other) }
+test "an estimate is within its rounding of the exact risk" (draw: Draw, rates: Rates) {
+  request = Request { ..usual_request, good: rates.good, poor: rates.poor }
   expect_close_to_exact(draw.plan(80), request)
 }
 

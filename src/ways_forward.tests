@@ -1,6 +1,6 @@
 import ./helpers { usual_request }
 import ./log_factorials { LogFactorials }
-import ./model { SmallRequest }
+import ./model { Hundredths, SmallRates, SmallRequest }
 
 fn SmallRequest.has_plan(self) -> Bool { @best_plan() is not none }
 
@@ -9,21 +9,19 @@ fn findings(request: Request) -> Findings {
   found
 }
 
-type Tenths = Int where 0 <= it <= 10
-type Hundredths = Int where 1 <= it <= 99
-type Few = Int where 1 <= it <= 2
+// The model has to search the bench, and twice as many seeds if that's cleared.
+type OneOrTwo = Int where 1 <= it <= 2
 
 test "the ways forward are the model's, as far as it reaches" (
-  rates: (Tenths, Tenths),
+  rates: SmallRates,
   risks: (Hundredths, Hundredths),
-  tray: Few,
-  bench: Few,
+  tray: OneOrTwo,
+  bench: OneOrTwo,
   clear_bench: Bool,
   second_batch_limit: Hundredths?,
 ) {
   set_time_limit(120s)
-  (good, poor) = (max(rates.0, rates.1), min(rates.0, rates.1))
-  if good == poor { return }
+  SmallRates { good, poor } = rates
   (grower_risk, buyer_risk) = risks
   small = SmallRequest {
     good,
