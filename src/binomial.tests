@@ -1,6 +1,6 @@
 fn is_close(found: F64, wanted: F64) -> Bool { (found - wanted).abs() <= 1e-12 * wanted }
 
-test "three seeds at 90%, worked by hand" {
+test "the chances for three seeds at 90% are those worked by hand" {
   counts = Distribution.new(3, 90)
   for count, chance in [0.001, 0.027, 0.243, 0.729] {
     expect is_close(counts.chances[count], chance)
@@ -42,7 +42,7 @@ test "every distribution sums to one, with room to spare" (seeds: u16, rate: Rat
   expect (Distribution.new(seeds, rate).chances.sum() - 1.0).abs() <= rounding(seeds) / 4.0
 }
 
-test "so does one of ten million seeds" {
+test "a distribution of ten million seeds sums to one, with room to spare" {
   rate: Rate = each(0.0001, 50, 93.7, 99.9999)
   seeds = 10_000_000
   expect (Distribution.new(seeds, rate).chances.sum() - 1.0).abs() <= rounding(seeds) / 4.0

@@ -15,7 +15,7 @@ pub fn last_where<E>(low: Size, high: Size, passes: fn(Size) -> Bool fails E) ->
   passing
 }
 
-test "finds the edge, or stops at an end" (low: u8, width: u8, edge: u16) {
+test "bisection finds the edge, or stops at an end" (low: u8, width: u8, edge: u16) {
   high = Int(low) + width
   expect last_where(low, high, n => n <= edge) == Int(edge).clamp(low, high)
 }

@@ -63,7 +63,7 @@ test "the printed steps give each count exactly one instruction" (draw: Draw) {
   expect_plans_instructions(plan, every_count(plan))
 }
 
-test "so they do where counts gain a comma" {
+test "each count has exactly one printed instruction where counts gain a comma" {
   (fail_below, pass_from) = each((999, 1_000), (1_000, 1_001), (1_001, 1_100), (980, 1_101))
   total_to_pass = each(1_000, 1_001, 2_005, 2_300)
   plan = Plan { first: 1_100, second: 1_200, fail_below, pass_from, total_to_pass }
@@ -71,7 +71,9 @@ test "so they do where counts gain a comma" {
 }
 
 // An instruction can only change at a number that's in the plan or on the card.
-test "so they do around every edge, with thousands or millions of seeds" (draw: Draw) {
+test "each count near an edge has exactly one printed instruction, up to millions of seeds" (
+  draw: Draw,
+) {
   drawn = draw.plan(60_000)
   for scale in [1, 1_000, 1_001] {
     plan = Plan {
@@ -138,7 +140,7 @@ fn expect_same_steps(plan: Plan) {
 
 test "--percent changes no count's instruction" (draw: Draw) { expect_same_steps(draw.plan(250)) }
 
-test "nor does it wherever a narrow row lies, on either side of 100 seeds" {
+test "--percent changes no instruction wherever a narrow row lies, on either side of 100 seeds" {
   (first, width) = (each(1, 8, 100, 101, 200), each(1, 2))
   for cut in 0..=first + 1 - width {
     expect_same_steps(Plan {

@@ -2,7 +2,7 @@ import ./helpers { Draw, usual_request }
 import ./model { Tenths }
 import ./request { certain }
 
-test "a small plan, worked by hand" {
+test "a small plan's risks and average are those worked by hand" {
   // Two seeds are sown. If just one comes up, a third decides.
   plan = Plan { first: 2, second: 1, fail_below: 1, pass_from: 2, total_to_pass: 2 }
   expect risk(plan, usual_request, :grower).to_float() == 0.028  // 0.01 + 0.18 * 0.1

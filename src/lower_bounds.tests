@@ -2,7 +2,7 @@
 import ./binomial { Distribution, rounding }
 import ./request { Rate }
 
-test "three seeds at 50%, worked by hand" {
+test "the bounds for three seeds at 50% are just under the chances worked by hand" {
   bounds = LowerBounds.new(Odds.of(50), 3)
   for count, eighths in [1, 3, 3, 1] {
     expect 0 <= one / 8 * eighths - bounds.between(count, count + 1) < 100
@@ -27,13 +27,13 @@ test "the bounds lose less than floats may" (seeds: u16, rate: Rate) {
   expect 0.0 <= shortfall(seeds, rate) <= rounding(seeds)
 }
 
-test "so they do for the largest batch that the search takes on" {
+test "the bounds lose less than floats may for the largest batch that the search takes on" {
   set_time_limit(120s)
   seeds = 7_000_000_000
   expect 0.0 <= shortfall(seeds, each(0.0001, 50, 99.9999)) <= rounding(seeds)
 }
 
-test "they agree with lgamma's chances, which share no arithmetic with them" (
+test "the bounds agree with lgamma's chances, which share no arithmetic with them" (
   seeds: u16,
   rate: Rate,
 ) {

@@ -17,7 +17,7 @@ test "any plan gets the model's mark, from any guess" (
   }
 }
 
-test "the estimate is a close guess, however small the risks are" {
+test "the guess is close to the fairest mark, however small the risks are" {
   rates: (Rate, Rate) = each((90, 80), (99.9, 50), (10, 0.1), (100, 90), (10, 0), (100, 0))
   risks: (Risk, Risk) = each((5, 10), (0.0001, 90), (90, 0.0001))
   ((good, poor), (grower_risk, buyer_risk)) = (rates, risks)

@@ -20,7 +20,7 @@ test "a bound is close to the exact risk" (draw: Draw, rates: Rates) {
   expect_tight(draw.plan(80), request)
 }
 
-test "so it is where unlikely counts are left out on both sides" {
+test "a bound is close to the exact risk where unlikely counts are left out on both sides" {
   (fail_below, pass_from) = each((0, 501), (330, 345), (100, 200), (480, 490))
   plan = Plan { first: 500, second: 300, fail_below, pass_from, total_to_pass: 540 }
   expect_tight(plan, Request { ..usual_request, good: 70, poor: 65 })

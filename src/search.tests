@@ -17,7 +17,7 @@ test "the best plan is the model's" {
   })
 }
 
-test "so it is on a bench that's cleared" {
+test "the best plan is the model's on a bench that's cleared" {
   set_time_limit(120s)
   (tray, bench) = each((1, 1), (1, 2), (1, 4), (2, 3), (3, 2), (8, 1))
   for_small_requests(tray, bench, uncleared => {
@@ -27,7 +27,7 @@ test "so it is on a bench that's cleared" {
 }
 
 // Limits of 10%, 18% and 50% are exactly the shares of some small plans.
-test "so it is with a second-batch limit" {
+test "the best plan is the model's with a second-batch limit" {
   set_time_limit(120s)
   (tray, bench, clear_bench) = each((1, 6, false), (2, 4, false), (1, 3, true), (2, 2, true))
   second_batch_limit = each(0, 10, 18, 50, 100)
@@ -39,7 +39,7 @@ test "so it is with a second-batch limit" {
 
 type SmallTray = Int where 1 <= it <= 4
 
-test "it's the model's for any limits" (
+test "the best plan is the model's for any limits" (
   rates: SmallRates,
   grower_risk: Hundredths,
   buyer_risk: Hundredths,

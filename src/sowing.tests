@@ -28,12 +28,12 @@ test "an estimate is within its rounding of the exact risk" (draw: Draw, rates: 
   expect_close_to_exact(draw.plan(80), request)
 }
 
-test "so it is with thousands of seeds" {
+test "an estimate is within its rounding for thousands of seeds" {
   plan = Plan { first: 3000, second: 4000, fail_below: 2670, pass_from: 2700, total_to_pass: 6260 }
   expect_close_to_exact(plan, Request { ..usual_request, poor: 89 })
 }
 
-test "so it is at a lab's sizes, for cuts on each side of the counts that are left out" {
+test "an estimate is within its rounding for cuts on each side of the counts that are left out" {
   request = Request { ..usual_request, good: 70, poor: 65 }
   var batches = BatchCache.new(request)
   kept = batches.get(500).good

@@ -57,7 +57,7 @@ test "the smallest bench may hold 2,000 seeds, and no more" {
   expect findings(Request { ..just_too_strict, bench: each(8, 2_000) }).smallest_bench is none
 }
 
-test "the other ways are tried on a bench of 2,000 seeds" {
+test "the changes of option are tried on a bench of 2,000 seeds" {
   request = Request { ..perfect, buyer_risk: 5, tray: 2_000, bench: 1 }
   expect findings(request) == Findings { smallest_bench: none, helpful: [:clear_bench] }
   expect findings(Request { ..request, clear_bench: true, second_batch_limit: 99 })
