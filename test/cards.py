@@ -1,41 +1,11 @@
-"""Runs the built program, reads its card back, and checks all that it says in exact fractions."""
-import os
+"""Checks all that the built program's card says, in exact fractions."""
 import re
-import subprocess
 from fractions import Fraction
 from itertools import combinations
 from math import floor
 
 from exact import average, fairest_mark, keeps_second_batch_limit, risks, smallest_single_stage
-
-OPTIONS = ["--good", "--poor", "--grower-risk", "--buyer-risk", "--tray", "--bench"]
-
-
-def parse(request):
-    """Turns the options' values, as in "90 80 5 10 25 8 --clear-bench", into a search's arguments."""
-    words = request.split()
-    good, poor, *limits = (Fraction(word) / 100 for word in words[:4])
-    share = dict(zip(words, words[1:])).get("--second-batch-limit", 100)
-    return good, poor, limits, int(words[4]), int(words[5]), "--clear-bench" in words, Fraction(share) / 100
-
-
-def read_step(step):
-    """Returns a step's seeds, and its instruction for each count from 0 up."""
-    instructions = []
-    for low, high, word in re.findall(r"^ +(\d+)(?: to (\d+))?  (FAIL|SOW|PASS)", step, re.M):
-        assert int(low) == len(instructions), step
-        instructions += [word] * (int(high or low) - int(low) + 1)
-    assert instructions == sorted(instructions, key=["FAIL", "SOW", "PASS"].index), step
-    return int(re.search(r"(\d+) seed", step)[1]), instructions
-
-
-def read_plan(card):
-    steps = [read_step(part) for part in card.split("\n\n") if re.match(r"\d\. ", part)]
-    first, after_first = steps[0]
-    assert len(after_first) == first + 1 and ("SOW" in after_first) == (len(steps) == 2), card
-    second, after_second = steps[-1] if len(steps) == 2 else (0, after_first)
-    assert len(after_second) == first + second + 1 and "SOW" not in after_second, card
-    return first, second, after_first.count("FAIL"), first + 1 - after_first.count("PASS"), after_second.count("FAIL")
+from program import is_step, nothing_fits, read_card, read_plan, read_step, run_program
 
 
 def check_figures(pattern, card, *values):
@@ -46,30 +16,29 @@ def check_figures(pattern, card, *values):
 
 
 def check_savings(card, plan, request):
-    good, poor, limits, tray, bench, *_ = request
-    single = smallest_single_stage(good, poor, limits, tray, bench)
-    if plan[1] == 0:
-        assert (plan[0], plan[2]) == single and "This is a single-stage test." in card, card
+    single = smallest_single_stage(request)
+    if plan.second == 0:
+        assert plan == single and "This is a single-stage test." in card, card
         return
 
-    for lot, rate in ("Good", good), ("Poor", poor):
+    for lot, rate in ("Good", request.good), ("Poor", request.poor):
         seeds = average(plan, rate)
-        again = 100 * (seeds - plan[0]) / plan[1]
-        check_figures(rf"{lot} lot +(\S+) +(\S+) +(\S+)% of lots", card, seeds, seeds / tray, again)
+        again = 100 * (seeds - plan.first) / plan.second
+        check_figures(rf"{lot} lot +(\S+) +(\S+) +(\S+)% of lots", card, seeds, seeds / request.tray, again)
     if single is None:
         assert "No single-stage test fits" in card, card
         return
 
-    seeds, mark = single
-    saved = seeds - average(plan, good)
-    check_figures(r"takes (\d+) seeds? \((\d+) tray.* passes at (\d+)", card, seeds, seeds // tray, mark)
+    seeds, trays = single.first, single.first // request.tray
+    saved = seeds - average(plan, request.good)
+    check_figures(r"takes (\d+) seeds? \((\d+) tray.* passes at (\d+)", card, seeds, trays, single.mark)
     check_figures(r"saves (\S+) seeds on average \((\S+)%", card, saved, 100 * saved / seeds)
 
 
 def check_step_in_percent(plain, shown, seeds):
     """Expects the same rows in percent, or in counts if a percentage would have two instructions."""
     percents = {}
-    for count, word in enumerate(read_step(plain)[1]):
+    for count, word in enumerate(read_step(plain).instructions):
         percents.setdefault(word, set()).add(floor(Fraction(100 * count, seeds) + Fraction(1, 2)))
     heading, note, *rows = shown.splitlines()
     if any(one & other for one, other in combinations(percents.values(), 2)):
@@ -84,49 +53,49 @@ def check_step_in_percent(plain, shown, seeds):
 
 def check_in_percent(request, card):
     """Expects --percent to change how the card's steps are shown, and nothing else."""
-    run = run_program(f"{request} --percent")
+    run = run_program(request._replace(percent=True))
     assert (run.returncode, run.stderr) == (0, ""), run
     seeds = 0
     for plain, shown in zip(card.split("\n\n"), read_card(run).split("\n\n"), strict=True):
-        if re.match(r"\d\. ", plain):
-            seeds += read_step(plain)[0]
+        if is_step(plain):
+            seeds += read_step(plain).seeds
             check_step_in_percent(plain, shown, seeds)
         else:
             assert shown == plain, run
 
 
-def run_program(request, **options):
-    words = request.split()
-    arguments = [part for pair in zip(OPTIONS, words) for part in pair] + words[len(OPTIONS) :]
-    return subprocess.run([os.environ["PROGRAM"], *arguments], capture_output=True, text=True, **options)
+def check_batches(card, plan, request):
+    """Expects whole trays that fit the bench, and that the card says how many and when to clear it."""
+    at_once = max(plan.first, plan.second) if request.clear_bench else plan.first + plan.second
+    assert plan.first % request.tray == plan.second % request.tray == 0, card
+    assert at_once <= request.bench_seeds(), card
+    assert ("2. Clear the bench. Sow another" in card) == (request.clear_bench and plan.second > 0), card
+    shown = [int(trays) * request.tray for trays in re.findall(r"Sow .*\((\d+) tray", card)]
+    assert shown == [seeds for seeds in (plan.first, plan.second) if seeds], card
 
 
-def read_card(run):
-    """Returns the card that a run printed, without the commas in its numbers."""
-    return re.sub(r"(?<=\d),(?=\d{3})", "", run.stdout)
+def check_risks(card, plan, request):
+    """Expects each risk to be rounded up, and within its limit."""
+    shown = [Fraction(figure) / 100 for figure in re.findall(r"([\d.]+)%  limit", card)]
+    limits = request.grower_risk, request.buyer_risk
+    for risk, figure, limit in zip(risks(plan, request.good, request.poor), shown, limits, strict=True):
+        assert figure - Fraction(1, 10**6) < risk <= figure <= limit, card
 
 
-def check(request, best):
+def check_answer(request, best):
     """Expects a card that averages `best` seeds for a good lot, or no card if that's None."""
-    good, poor, limits, tray, bench, clear_bench, second_batch_limit = parse(request)
     run = run_program(request)
     if best is None:
-        assert (run.returncode, run.stdout) == (1, "") and "nothing fits" in run.stderr, run
+        assert nothing_fits(run), run
         return
 
     assert run.returncode == 0, run
     card = read_card(run)
     plan = read_plan(card)
-    at_once = max(plan[:2]) if clear_bench else sum(plan[:2])
-    assert plan[0] % tray == plan[1] % tray == 0 and at_once <= tray * bench, run
-    assert ("2. Clear the bench. Sow another" in card) == (clear_bench and plan[1] > 0), run
-    assert keeps_second_batch_limit(plan, good, poor, second_batch_limit), run
-    assert average(plan, good) == best, (run, float(best))
-    assert plan[4] == fairest_mark(plan, good, poor, limits), run
-    trays = re.findall(r"Sow .*\((\d+) tray", card)
-    assert [int(count) * tray for count in trays] == [seeds for seeds in plan[:2] if seeds], run
-    shown = [Fraction(figure) / 100 for figure in re.findall(r"([\d.]+)%  limit", card)]
-    for risk, figure, limit in zip(risks(plan, good, poor), shown, limits, strict=True):
-        assert figure - Fraction(1, 10**6) < risk <= figure <= limit, run
-    check_savings(card, plan, parse(request))
+    assert average(plan, request.good) == best, (run, float(best))
+    assert keeps_second_batch_limit(plan, request), run
+    assert plan.mark == fairest_mark(plan, request), run
+    check_batches(card, plan, request)
+    check_risks(card, plan, request)
+    check_savings(card, plan, request)
     check_in_percent(request, card)

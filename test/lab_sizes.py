@@ -9,10 +9,10 @@ second-batch limit. slow/lab_sizes.sh passes --all, to try each.
 """
 import sys
 from itertools import cycle, product
-from math import prod
 
-from cards import check, parse
+from cards import check_answer
 from exact import try_every_pair_of_batches
+from terms import Request
 
 RATES = ["99 94", "95 90", "90 85", "85 80", "80 75", "70 65", "55 50"]
 LIMITS = ["5 5", "5 10", "10 20", "1 25"]
@@ -30,8 +30,8 @@ EDGES = [
 ]
 OPTIONS = ["--clear-bench", "--second-batch-limit 15", "--clear-bench --second-batch-limit 32.5"]
 WITH_OPTIONS = [f"{request} {options}" for request, options in zip(COMBINATIONS, cycle(OPTIONS))]
-ON_SMALL_BENCHES = [request for request in WITH_OPTIONS if prod(parse(request)[3:5]) <= 400]
+ON_SMALL_BENCHES = [text for text in WITH_OPTIONS if Request.parse(text).bench_seeds() <= 400]
 
 requests = COMBINATIONS + WITH_OPTIONS if "--all" in sys.argv else COMBINATIONS[::5] + ON_SMALL_BENCHES[::5]
-for request in requests + EDGES:
-    check(request, try_every_pair_of_batches(*parse(request)))
+for request in map(Request.parse, requests + EDGES):
+    check_answer(request, try_every_pair_of_batches(request))

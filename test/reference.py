@@ -1,7 +1,8 @@
 #!/usr/bin/env python3
 """Compares the built program's cards with an unpruned search in exact fractions, up to 200 seeds."""
-from cards import check, parse
+from cards import check_answer
 from exact import try_every_pair_of_batches, try_every_plan
+from terms import Request
 
 REQUESTS = [
     "90 80 5 10 25 8",
@@ -34,9 +35,9 @@ REQUESTS = [
     "100 90 5 5 4 5 --clear-bench --second-batch-limit 99.9999",
 ]
 
-for request in REQUESTS:
-    best = try_every_plan(*parse(request))
-    check(request, best)
+for request in map(Request.parse, REQUESTS):
+    best = try_every_plan(request)
+    check_answer(request, best)
 
     # lab_sizes.py relies on this quicker search.
-    assert try_every_pair_of_batches(*parse(request)) == best, request
+    assert try_every_pair_of_batches(request) == best, request

@@ -1,11 +1,10 @@
 #!/usr/bin/env python3
 """Expects a quick answer wherever the test that's asked for is small."""
 import random
-from fractions import Fraction
 
-from cards import parse
-from exact import average, risks, try_every_plan
-from waits import plan_within
+from exact import alone, average, risks, try_every_plan
+from program import plan_within
+from terms import Percent, Plan, Request
 
 # Over five times what these requests take.
 MAX_SECONDS = 3
@@ -14,8 +13,17 @@ RATES = "0 0.0001 0.01 0.1 1 10 50 90 99 99.9 99.99 99.999 99.9999 100".split()
 LIMITS = "0.0001 0.001 0.1 1 5 10 50 90 99.9 99.9999".split()
 
 
-def quick_plan(request):
-    return plan_within(MAX_SECONDS, request)
+def quick_plan(text):
+    return plan_within(MAX_SECONDS, Request.parse(text))
+
+
+def check_endless_bench(text):
+    """If a plan fits the request's few seeds, expects one that's no dearer from a bench with no end."""
+    small = Request.parse(text)
+    best = try_every_plan(small)
+    if best is not None:
+        plan = plan_within(MAX_SECONDS, small._replace(bench=10**12))
+        assert average(plan, small.good) <= best, small
 
 
 def draw_options(draws):
@@ -32,10 +40,10 @@ def draw_rates(draws):
 
 def draw_limits(draws, rates):
     """Half of the time, a limit is exactly the risk of a cut on a few seeds, if it can be."""
-    good, poor = (Fraction(rate) / 100 for rate in rates)
+    good, poor = map(Percent.parse, rates)
     seeds = draws.randint(1, 3)
     cut = draws.randint(1, seeds)
-    for risk in risks((seeds, 0, cut, cut, cut), good, poor):
+    for risk in risks(alone(seeds, cut), good, poor):
         units = risk * 10**6
         can_be_typed = 0 < risk < 1 and units.denominator == 1
         yield f"{int(units)}e-4" if can_be_typed and draws.random() < 0.5 else draws.choice(LIMITS)
@@ -47,23 +55,15 @@ draws = random.Random(1)
 for _ in range(300):
     quick_plan(" ".join([*draw_rates(draws), *draws.choices(LIMITS, k=2), "1 1000"]))
 
-# If a plan fits in a few seeds, a bench with no end is quick too, and its plan is no dearer.
+# If a plan fits in a few seeds, a bench with no end is quick too.
 for _ in range(600):
     rates = draw_rates(draws)
-    request = " ".join([*rates, *draw_limits(draws, rates), "1"])
-    small = parse(f"{request} 6")
-    best = try_every_plan(*small)
-    if best is not None:
-        assert average(quick_plan(f"{request} {10**12}"), small[0]) <= best, request
+    check_endless_bench(" ".join([*rates, *draw_limits(draws, rates), "1 6"]))
 
-# So it is with a second-batch limit, or a bench that's cleared.
+# The same goes with a second-batch limit, or a bench that's cleared.
 for _ in range(200):
     rates = draw_rates(draws)
-    request, options = " ".join([*rates, *draw_limits(draws, rates), "1"]), draw_options(draws)
-    small = parse(f"{request} 4 {options}")
-    best = try_every_plan(*small)
-    if best is not None:
-        assert average(quick_plan(f"{request} {10**12} {options}"), small[0]) <= best, (request, options)
+    check_endless_bench(" ".join([*rates, *draw_limits(draws, rates), "1 4", draw_options(draws)]))
 
 # With trays of 25, the ways forward are quick, even where they take thousands of seeds to find.
 for _ in range(200):
@@ -73,13 +73,18 @@ for _ in range(200):
     quick_plan(f"{rates} {limits} 25 {draws.randint(1, 80)} {draws.choice(['', draw_options(draws)])}")
 
 # A test that tossed a coin could meet these limits with far fewer seeds than any plan.
-assert quick_plan("99.99 99.9 75 10 1 3000") == (1119, 1183, 1119, 1120, 2302)
+plan = quick_plan("99.99 99.9 75 10 1 3000")
+assert plan == Plan(first=1119, second=1183, fail_below=1119, pass_from=1120, mark=2302), plan
 assert quick_plan("1 0.1 0.001 99.9 1 1000") is None
 
 # Passing a lot when its first two seeds come up takes exactly the buyer's 1%.
-assert quick_plan("99.999 10 0.001 1 1 100000") == (3, 1, 2, 3, 3)
+plan = quick_plan("99.999 10 0.001 1 1 100000")
+assert plan == Plan(first=3, second=1, fail_below=2, pass_from=3, mark=3), plan
 
 # One tray is so much more than these tests need that their risks are too small for floating point.
-assert quick_plan("90 10 5 5 20001 1") == (20001, 0, 10001, 10001, 10001)
-assert quick_plan("90 0 5 5 20000 1") == (20000, 0, 1, 1, 1)
-assert quick_plan("100 0 5 5 20000 1") == (20000, 0, 20000, 20000, 20000)
+plan = quick_plan("90 10 5 5 20001 1")
+assert plan == Plan(first=20001, second=0, fail_below=10001, pass_from=10001, mark=10001), plan
+plan = quick_plan("90 0 5 5 20000 1")
+assert plan == Plan(first=20000, second=0, fail_below=1, pass_from=1, mark=1), plan
+plan = quick_plan("100 0 5 5 20000 1")
+assert plan == Plan(first=20000, second=0, fail_below=20000, pass_from=20000, mark=20000), plan
