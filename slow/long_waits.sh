@@ -4,5 +4,5 @@ set -eu
 
 top=$(dirname "$0")/..
 export PROGRAM="${PROGRAM:-$top/tmp/main}"
-"$top/test/tight_bench.py" --all
-"$top/test/roomy_bench.py" --all
+"$top/test/check_tight_waits.py" --all
+"$top/test/check_roomy_waits.py" --all

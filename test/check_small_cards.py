@@ -39,5 +39,5 @@ for request in map(Request.parse, REQUESTS):
     best = try_every_plan(request)
     check_answer(request, best)
 
-    # lab_sizes.py relies on this quicker search.
+    # check_lab_cards.py relies on this quicker search.
     assert try_every_pair_of_batches(request) == best, request
