@@ -62,6 +62,8 @@ pub proof fn sowing_more_is_dearer(plan: Plan, other: Plan, request: Request) {
   seeds_by_second_batch(plan, odds)
   seeds_by_second_batch(other, odds)
   sowing_less_is_rarer(plan, other, odds)
+
+  // The other's second batch is at least as large, and is sown at least as often.
   product_grows(
     plan.second,
     second_batch_weight(plan, odds, 0),

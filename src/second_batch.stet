@@ -70,6 +70,7 @@ pub proof fn sowing_less_is_rarer(plan: Plan, other: Plan, odds: Odds) {
   require sows_as_much(other, plan)
   claim 0 <= second_batch_weight(plan, odds, 0) <= second_batch_weight(other, odds, 0)
 
+  // The other sows again for the counts below the plan's cuts, between them and above them.
   tails_shrink(odds, plan.first, other.fail_below, plan.fail_below)
   tails_shrink(odds, plan.first, plan.fail_below, plan.pass_from)
   tails_shrink(odds, plan.first, plan.pass_from, other.pass_from)
